@@ -37,6 +37,11 @@ pub type Snag = no_pan | no_such_stack | stack_full | stack_empty | sink_full
 
 pub type Outcome = carried(Carry) | missed(Snag) | rested
 
+// The pan that rings, which is the one that reaches the rack.
+pub fn Outcome.ringing(self) -> Pan? {
+  if self is :carried(carry) and carry.to is :rack(_) { carry.pan } else { none }
+}
+
 pub type Kitchen {
   pub readonly layout: Layout,
   pub readonly pan_count: PanCount,
@@ -65,6 +70,21 @@ pub fn Kitchen.new(layout: Layout, pan_count: PanCount) -> Kitchen {
 }
 
 pub fn Kitchen.is_done(self) -> Bool { @rack.size == @pan_count }
+
+// A full rack has each pan once, since there can't be any left elsewhere.
+pub proof fn all_racked(kitchen: Kitchen) {
+  require kitchen.is_done()
+  claim every pan: Pan {
+    kitchen.rack.count_of(pan) == Int(0 <= pan < kitchen.pan_count)
+  }
+
+  prove kitchen.stacks.sum(pile => pile.size) == 0
+  prove every pile in kitchen.stacks { pile.size == 0 }
+  prove every pan: Pan { kitchen.stacks.sum(pile => pile.count_of(pan)) == 0 }
+}
+
+// Each pan has to leave the hatch and reach the rack. This counts those that are still to happen.
+pub fn Kitchen.work_left(self) -> Int { (@pan_count - @next_pan) + (@pan_count - @rack.size) }
 
 // Whether the pan is at that place, with nothing on top of it or ahead of it.
 pub spec fn Kitchen.can_lift(self, pan: Pan, place: Place) -> Bool {

@@ -1,0 +1,46 @@
+const roomy = Layout { stack_count: 2, height: 3 }
+
+test "a short routine repeats, and swaps each pair" {
+  cycle = wash(roomy, 6, [:stack(:a), :rinse, :unstack(:a), :rinse])
+  expect cycle.end().rack == [1, 0, 3, 2, 5, 4]
+  expect cycle.beats.size == 12 and not cycle.needs_closing()
+  expect cycle.beats[5].cue == :step(1) and cycle.beats[5].outcome.ringing() == 3
+  expect cycle.kitchen_after(0).next_pan == 0 and cycle.kitchen_after(5).stacks == [[2], []]
+}
+
+test "a cycle ends with its last pan, even in the middle of a lap" {
+  expect wash(roomy, 2, [:rinse, :rest, :rest]).beats.size == 4
+}
+
+test "with no routine, the dishwasher just rinses" {
+  cycle = wash(roomy, 3, [])
+  expect cycle.end().rack == [0, 1, 2] and cycle.beats.all(beat => beat.cue == :closing)
+}
+
+test "closing time clears the sink, the stacks in turn, and then the hatch" {
+  cycle = wash(Layout { stack_count: 2, height: 2 }, 7, [:stack(:a), :stack(:b)])
+  expect cycle.end().rack == [2, 0, 3, 1, 4, 5, 6]
+  expect cycle.beats.count(beat => beat.cue != :closing) == 6
+
+  expect wash(roomy, 3, [:stack(:a), :stack(:a), :unstack(:a)]).end().rack == [2, 1, 0]
+}
+
+test "a routine that only passes a pan back and forth still comes to an end" {
+  cycle = wash(roomy, 2, [:stack(:a), :unstack(:a), :stack(:b), :unstack(:b)])
+  expect cycle.needs_closing() and cycle.end().rack == [0, 1]
+}
+
+test "every pan rings once, and the routine's steps are played in turn" (
+  layout: Layout,
+  pan_count: PanCount,
+  routine: List<Move>,
+) {
+  cycle = wash(layout, pan_count, routine)
+  expect cycle.beats.filter_map(beat => beat.outcome.ringing()).sorted()
+    == List.filled_by(pan_count, pan => Int(pan))
+  for i, beat in cycle.beats {
+    if beat.cue is :step(index) {
+      expect index == i % routine.size and beat.move == routine[index]
+    }
+  }
+}

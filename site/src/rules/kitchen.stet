@@ -27,6 +27,10 @@ pub fn Layout.has(self, stack: Stack) -> Bool { Int(stack) < @stack_count }
 // Unstacking puts a stack's top pan in the sink.
 pub type Move = stack(Stack) | unstack(Stack) | rinse | rest
 
+pub fn Move.stack_used(self) -> Stack? {
+  if self is :stack(stack) | :unstack(stack) { stack } else { none }
+}
+
 // A level counts up from 0 at the bottom of a stack, and a hook from 0 at the start of the rack.
 pub type Place = hatch | stack(stack: Stack, level: Int) | sink | rack(hook: Int)
 

@@ -1,0 +1,60 @@
+// The page's answer to a request for a tune.
+import ../rules/kitchen { Layout, Move, max_height, max_stacks }
+import ../rules/offer { Offer }
+import ../rules/setup { Routine, Setup }
+import ./goal { Goal }
+import ./loops { find_loop, longest_loop }
+import ./route { find_route }
+
+// An impossible tune comes with a routine for larger stacks, if any will do.
+pub type Answer = offered(Offer) | impossible(notes_rung: Int, with_more_room: Offer?)
+
+pub fn answer(goal: Goal) -> Answer {
+  claim if result is :offered(offer) { is_for(offer, goal) and offer.setup.layout == goal.layout }
+  claim if result is :impossible(_, some(offer)) { is_for(offer, goal) }
+
+  match find_route(goal) {
+    :found(route) => :offered(best_offer(goal, route))
+    :dead_end(notes_rung) => :impossible(notes_rung, with_more_room(goal))
+  }
+}
+
+spec fn is_for(offer: Offer, goal: Goal) -> Bool {
+  offer.setup.melody == goal.melody and offer.tune == goal.tune
+}
+
+// Prefers a short loop to the route. Failing that, the route's own beginning may be one.
+fn best_offer(goal: Goal, route: [Move]) -> Offer {
+  claim is_for(result, goal) and result.setup.layout == goal.layout
+
+  max_length = min(longest_loop(goal.layout.stack_count), route.size - 1)
+  routine = find_loop(goal, max_length) else copy route
+  for length in 1..=routine.size {
+    steps = Routine.of(copy routine[..length]) else break
+    setup = Setup { melody: copy goal.melody, layout: goal.layout, routine: steps }
+    if Offer.checked(setup, goal.tune) is some(offer) { return offer }
+  }
+
+  panic("the search found a routine that doesn't ring the tune")
+}
+
+fn with_more_room(goal: Goal) -> Offer? {
+  claim if result is some(offer) { is_for(offer, goal) }
+
+  for layout in larger_layouts(goal.layout) {
+    roomier = Goal { melody: copy goal.melody, layout, tune: copy goal.tune }
+    if find_route(roomier) is :found(route) { return best_offer(roomier, route) }
+  }
+
+  none
+}
+
+// The layouts that are at least as large both ways, with the fewest places for pans first.
+fn larger_layouts(layout: Layout) -> List<Layout> {
+  var layouts = List<Layout>()
+  for stack_count in layout.stack_count..=max_stacks {
+    for height in layout.height..=max_height { layouts.push(Layout { stack_count, height }) }
+  }
+
+  layouts.filter(other => other != layout).sorted_by(other => other.stack_count * other.height)
+}

@@ -1,0 +1,60 @@
+import random
+import ../rules/notes { Note }
+
+const one_stack = Layout { stack_count: 1, height: 5 }
+
+fn offer_for(melody: List<Note>, layout: Layout, tune: List<Note>) -> Offer {
+  :offered(offer) = answer(Goal { melody, layout, tune }) else panic("nothing was offered")
+  offer
+}
+
+test "the melody itself takes one step" {
+  expect offer_for(Note.all, one_stack, Note.all).setup.routine == [:rinse]
+  expect offer_for([:g], one_stack, [:g]).setup.routine == [:rinse]
+}
+
+test "a tune with a pattern gets a short loop" {
+  offer = offer_for([:c, :d, :e, :f, :g, :a], one_stack, [:d, :c, :f, :e, :a, :g])
+  expect offer.setup.routine == [:stack(:a), :rinse, :unstack(:a), :rinse]
+}
+
+test "an impossible tune is offered on the smallest stacks that can make it" {
+  goal = Goal {
+    melody: [:c, :d, :e],
+    layout: Layout { stack_count: 1, height: 1 },
+    tune: [:e, :c, :d],
+  }
+
+  :impossible(0, some(offer)) = answer(goal) else panic("it isn't impossible from the first note")
+  expect offer.setup.layout == Layout { stack_count: 2, height: 1 }
+  expect offer.setup.tune() == [:e, :c, :d]
+}
+
+test "no stacks can make a note that isn't in the melody" {
+  expect answer(Goal { melody: [:c, :d], layout: one_stack, tune: [:d, :e] })
+    == :impossible(1, none)
+}
+
+test "any order of ten pans gets a routine, on these stacks or on larger ones" {
+  set_time_limit(120s)
+  layout = Layout { stack_count: each(1, 2, 3), height: each(2, 5) }
+  var tune = copy Note.all, rng = random.new(each(1, 2, 3))
+  rng.shuffle(edit tune)
+  offer = match answer(Goal { melody: Note.all, layout, tune }) {
+    :offered(offer) => offer
+    :impossible(_, roomier) => roomier else panic("three stacks of five can make any order")
+  }
+
+  expect offer.setup.tune() == tune and not offer.setup.cycle().needs_closing()
+}
+
+type ShortRoutine = List<Move> where it.size <= 6
+
+test "the offer is never longer than a short loop that's known to work" (
+  layout: Layout,
+  begun: ShortRoutine,
+) {
+  known = Setup { melody: [:c, :d, :e, :c, :g, :a], layout, routine: begun + [:rinse] }
+  if known.cycle().needs_closing() { return }
+  expect offer_for(known.melody, layout, known.tune()).setup.routine.size <= known.routine.size
+}

@@ -1,7 +1,7 @@
 const roomy = Layout { stack_count: 2, height: 3 }
 
 test "a short routine repeats, and swaps each pair" {
-  cycle = wash(roomy, 6, [:stack(:a), :rinse, :unstack(:a), :rinse])
+  cycle = wash(roomy, 6, [:stack(:one), :rinse, :unstack(:one), :rinse])
   expect cycle.end().rack == [1, 0, 3, 2, 5, 4]
   expect cycle.beats.size == 12 and not cycle.needs_closing()
   expect cycle.beats[5].cue == :step(1) and cycle.beats[5].outcome.ringing() == 3
@@ -18,15 +18,15 @@ test "with no routine, the dishwasher just rinses" {
 }
 
 test "closing time clears the sink, the stacks in turn, and then the hatch" {
-  cycle = wash(Layout { stack_count: 2, height: 2 }, 7, [:stack(:a), :stack(:b)])
+  cycle = wash(Layout { stack_count: 2, height: 2 }, 7, [:stack(:one), :stack(:two)])
   expect cycle.end().rack == [2, 0, 3, 1, 4, 5, 6]
   expect cycle.beats.count(beat => beat.cue != :closing) == 6
 
-  expect wash(roomy, 3, [:stack(:a), :stack(:a), :unstack(:a)]).end().rack == [2, 1, 0]
+  expect wash(roomy, 3, [:stack(:one), :stack(:one), :unstack(:one)]).end().rack == [2, 1, 0]
 }
 
 test "a routine that only passes a pan back and forth still comes to an end" {
-  cycle = wash(roomy, 2, [:stack(:a), :unstack(:a), :stack(:b), :unstack(:b)])
+  cycle = wash(roomy, 2, [:stack(:one), :unstack(:one), :stack(:two), :unstack(:two)])
   expect cycle.needs_closing() and cycle.end().rack == [0, 1]
 }
 

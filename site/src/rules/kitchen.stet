@@ -11,10 +11,10 @@ pub type Height = Int where 1 <= it <= max_height
 // A pan is known by its place in the melody, from 0, since several pans may have the same note.
 pub type Pan = Int
 
-pub table Stack | letter: Str {
-  a             | "A"
-  b             | "B"
-  c             | "C"
+pub table Stack | label: Str {
+  one           | "1"
+  two           | "2"
+  three         | "3"
 }
 
 pub data Layout { stack_count: StackCount, height: Height }

@@ -15,22 +15,24 @@ test "pans that are only rinsed keep their order" {
 }
 
 test "pans come off a stack in reverse" {
-  kitchen = after([:stack(:a), :stack(:a), :rinse, :unstack(:a), :rinse, :unstack(:a), :rinse])
+  kitchen =
+    after([:stack(:one), :stack(:one), :rinse, :unstack(:one), :rinse, :unstack(:one), :rinse])
   expect kitchen.rack == [2, 1, 0]
 }
 
 test "a pan goes from one stack to another by way of the sink" {
-  kitchen = after([:stack(:a), :stack(:a), :unstack(:a), :stack(:b)])
+  kitchen = after([:stack(:one), :stack(:one), :unstack(:one), :stack(:two)])
   expect kitchen.stacks == [[0], [1]] and kitchen.sink is none and kitchen.next_pan == 2
 }
 
 test "a move that can't be made says why" {
-  expect outcome_of(:stack(:a), [:stack(:a), :stack(:a)]) == :missed(:stack_full)
-  expect outcome_of(:unstack(:b), [:stack(:a)]) == :missed(:stack_empty)
-  expect outcome_of(:unstack(:b), [:stack(:a), :stack(:b), :unstack(:a)]) == :missed(:sink_full)
-  expect outcome_of(:rinse, [:stack(:a), :stack(:a), :stack(:b)]) == :missed(:no_pan)
-  expect outcome_of(:stack(:b), [:rinse, :rinse, :rinse]) == :missed(:no_pan)
-  expect outcome_of(:stack(:c), []) == :missed(:no_such_stack)
-  expect outcome_of(:unstack(:c), []) == :missed(:no_such_stack)
+  expect outcome_of(:stack(:one), [:stack(:one), :stack(:one)]) == :missed(:stack_full)
+  expect outcome_of(:unstack(:two), [:stack(:one)]) == :missed(:stack_empty)
+  expect outcome_of(:unstack(:two), [:stack(:one), :stack(:two), :unstack(:one)])
+    == :missed(:sink_full)
+  expect outcome_of(:rinse, [:stack(:one), :stack(:one), :stack(:two)]) == :missed(:no_pan)
+  expect outcome_of(:stack(:two), [:rinse, :rinse, :rinse]) == :missed(:no_pan)
+  expect outcome_of(:stack(:three), []) == :missed(:no_such_stack)
+  expect outcome_of(:unstack(:three), []) == :missed(:no_such_stack)
   expect outcome_of(:rest, []) == :rested
 }

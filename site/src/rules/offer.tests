@@ -5,14 +5,14 @@ fn with_routine(routine: List<Move>) -> Setup {
 }
 
 test "a routine is offered only for the tune that it rings" {
-  swapping = with_routine([:stack(:a), :rinse, :unstack(:a), :rinse])
+  swapping = with_routine([:stack(:one), :rinse, :unstack(:one), :rinse])
   expect Offer.checked(swapping, [:e, :c, :g, :e]) is not none
   expect Offer.checked(swapping, [:e, :c, :e, :g]) is none
   expect Offer.checked(swapping, [:e, :c, :g]) is none
 }
 
 test "a routine that leaves pans for closing time isn't offered, even for the right tune" {
-  lazy = with_routine([:stack(:a)])
+  lazy = with_routine([:stack(:one)])
   expect lazy.tune() == [:e, :e, :c, :g]
   expect Offer.checked(lazy, [:e, :e, :c, :g]) is none
 }

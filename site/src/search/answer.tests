@@ -15,7 +15,7 @@ test "the melody itself takes one step" {
 
 test "a tune with a pattern gets a short loop" {
   offer = offer_for([:c, :d, :e, :f, :g, :a], one_stack, [:d, :c, :f, :e, :a, :g])
-  expect offer.setup.routine == [:stack(:a), :rinse, :unstack(:a), :rinse]
+  expect offer.setup.routine == [:stack(:one), :rinse, :unstack(:one), :rinse]
 }
 
 test "an impossible tune is offered on the smallest stacks that can make it" {

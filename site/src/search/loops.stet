@@ -53,5 +53,5 @@ fn finishes(goal: Goal, routine: [Move], take kitchen: Kitchen) -> Bool {
 // The moves worth trying next. The stacks are alike, so it's enough to bring them in from the left.
 pub fn next_moves(layout: Layout, begun: [Move]) -> List<Move> {
   last_used = begun.filter_map(move => move.stack_used()).map(stack => Int(stack)).max() else -1
-  useful_moves(layout).filter(move => Int(move.stack_used() else Stack.a) <= last_used + 1)
+  useful_moves(layout).filter(move => Int(move.stack_used() else Stack.one) <= last_used + 1)
 }

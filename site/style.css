@@ -49,4 +49,3 @@ main {
 .masthead p { margin: 0; }
 
 .stage { overflow: hidden; border: 1px solid var(--line); border-radius: 14px; background: var(--sheet); }
-.scene { display: block; width: 100%; user-select: none; }

@@ -1,10 +1,11 @@
 // The page, which is the kitchen with its controls around it.
+import widgets/tooltips
 import ./bench
+import ./panels/transport { Transport }
+import ./player
 import ./scene/scene { Scene }
 
 view Page() {
-  var beat = 0
-
   <main>
     <header class="masthead">
       <hgroup>
@@ -13,8 +14,9 @@ view Page() {
       </hgroup>
     </header>
     <div class="stage">
-      <Scene melody={bench.current.melody} kitchen={bench.washed.kitchen_after(@beat)}/>
-      <button on.click={@beat += 1}>"One step"</button>
+      <Scene melody={bench.current.melody} cycle={bench.washed} position={player.position}/>
+      <Transport/>
     </div>
+    <tooltips.Tooltips/>
   </main>
 }

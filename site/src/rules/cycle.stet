@@ -1,5 +1,7 @@
 // A cycle is one whole wash, from the first pan at the hatch to the last one on the rack.
-import ./kitchen { Kitchen, Layout, Move, Outcome, Pan, PanCount, Stack, all_racked, is_step }
+import ./kitchen {
+  Carry, Kitchen, Layout, Move, Outcome, Pan, PanCount, Stack, all_racked, is_step,
+}
 
 // What called for a move: a step of the routine, or the clearing up at closing time.
 pub type Cue = step(index: Int) | closing
@@ -27,6 +29,11 @@ pub fn Cycle.kitchen_after(self, beat_count: Size) -> read Kitchen {
 }
 
 pub fn Cycle.end(self) -> read Kitchen { latest(@start, @beats) }
+
+// What's carried on this beat. It's none for a rest, a miss or a beat outside the cycle.
+pub fn Cycle.carry_at(self, beat: Int) -> Carry? {
+  if (try @beats.get(beat)).outcome is :carried(carry) { carry } else { none }
+}
 
 // Whether the routine left pans for the dishwasher to clear up.
 pub fn Cycle.needs_closing(self) -> Bool { @beats.any(beat => beat.cue == :closing) }

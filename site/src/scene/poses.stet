@@ -55,7 +55,7 @@ pub fn pose_along(layout: Layout, carry: Carry, share: F64) -> Pose {
 
   // A pan that's rinsed straight from the hatch swoops under the tap, and any other is lobbed.
   bend = if carry.from == :hatch and carry.to is :rack(_) {
-    Point { x: 1100.0, y: 540.0 }
+    Point { x: 1180.0, y: 600.0 }
   } else {
     Point { x: mix(from.at.x, to.at.x, 0.5), y: max(min(from.at.y, to.at.y) - 220.0, 150.0) }
   }

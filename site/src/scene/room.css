@@ -15,6 +15,8 @@ text { text-anchor: middle; dominant-baseline: central; font-weight: 800; }
 .disc { fill: #fff6e2; }
 .numeral { fill: #15333a; font-size: 22px; }
 
+.water { fill: #bfeeff; opacity: 0; transition: opacity 0.25s; }
+.water.running { opacity: 0.7; transition: none; }
 .pipe { fill: none; stroke: #b9822f; stroke-width: 17; }
 .pipe.shine { stroke: #f0cd7c; stroke-width: 6; }
 .brass { fill: #dca94d; stroke: #0d2326; stroke-width: 2; }

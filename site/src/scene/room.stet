@@ -72,7 +72,8 @@ pub view StackFrame(layout: Layout, stack: Stack) {
   <text class="numeral" x={@x} y="474">{stack.label}</text>
 }
 
-pub view Tap() {
+pub view Tap(is_running: Bool) {
+  <rect class="water" class.running={is_running} x="850" y="280" width="16" height="125"/>
   <path class="pipe" d="M 950 410 V 268 a 46 46 0 0 0 -92 0 v 8"/>
   <path class="pipe shine" d="M 950 410 V 268 a 46 46 0 0 0 -92 0 v 8"/>
   <rect class="brass" x="845" y="272" width="26" height="14" rx="4"/>

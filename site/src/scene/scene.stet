@@ -1,47 +1,88 @@
 // The picture of the kitchen at one moment of a cycle.
-import ../rules/kitchen { Kitchen }
+import ../rules/cycle { Cycle }
+import ../rules/kitchen { Kitchen, Pan }
 import ../rules/notes { Melody, Note, spell }
+import ../timing { beat_at, landed_by, landing, loop_length }
+import ./octopus
 import ./pan { PanFigure }
-import ./poses { pose_at }
+import ./poses { pose_along, pose_at }
 import ./room
 
-pub view Scene(melody: Melody, kitchen: Kitchen) {
+// The position is in beats from the start of the cycle.
+pub view Scene(melody: Melody, cycle: Cycle, position: F64) {
+  live landed = landed_by(position)
+  live kitchen = cycle.kitchen_after(@landed)
+  live layout = @kitchen.layout
+  live beat = beat_at(position)
+  live carry = if position > F64(@beat) and @landed == @beat { cycle.carry_at(@beat) } else { none }
+  live lifted = @carry?.pan
+  live is_clearing = position > F64(loop_length(cycle.beats.size) - 1)
+
   <svg
     class="scene"
     viewBox="0 0 {poses.width} {poses.height}"
     role="img"
-    aria-label={describe(melody, kitchen)}
+    aria-label={describe(melody, @kitchen)}
   >
     <room.Wall/>
     <room.Hatch/>
     <room.Rail hook_count={melody.size}/>
-    <room.Tap/>
+    <room.Tap is_running={@carry?.to is some(:rack(_))}/>
     <room.Counter/>
-    for stack in kitchen.layout.stacks() {
-      <g class="pile-{stack.name}">
-        <room.StackFrame layout={kitchen.layout} stack={stack}/>
-        for level, pan in kitchen.stacks[Int(stack)] key pan {
-          <PanFigure note={melody[pan]} pose={pose_at(kitchen.layout, pan, :stack(stack, level))}/>
-        }
-      </g>
-    }
-    <g class="hatch">
-      for pan in kitchen.next_pan..kitchen.pan_count {
-        <PanFigure note={melody[pan]} pose={pose_at(kitchen.layout, pan, :hatch)}/>
-      }
-    </g>
-    <g class="rack">
-      for hook, pan in kitchen.rack key pan {
-        <PanFigure note={melody[pan]} pose={pose_at(kitchen.layout, pan, :rack(hook))}/>
-      }
-    </g>
+    <Queue melody={melody} kitchen={@kitchen} lifted={@lifted}/>
+    <Rack melody={melody} kitchen={@kitchen} is_clearing={@is_clearing}/>
+    <octopus.Octopus cycle={cycle} position={position}/>
+    <Stacks melody={melody} kitchen={@kitchen} lifted={@lifted}/>
     <g class="sink">
-      if kitchen.sink is some(pan) {
-        <PanFigure note={melody[pan]} pose={pose_at(kitchen.layout, pan, :sink)}/>
+      if @kitchen.sink is some(pan) and @lifted != pan {
+        <PanFigure note={melody[pan]} pose={pose_at(@layout, pan, :sink)}/>
+      }
+    </g>
+    <g class="in-the-air">
+      if @carry is some(carry) {
+        <PanFigure
+          note={melody[carry.pan]}
+          pose={pose_along(@layout, carry, (position - F64(@beat)) / landing)}
+        />
       }
     </g>
     <room.Sink/>
   </svg>
+}
+
+view Queue(melody: Melody, kitchen: Kitchen, lifted: Pan?) {
+  <g class="hatch" class.arriving={kitchen.rack.is_empty()}>
+    for pan in kitchen.next_pan..kitchen.pan_count {
+      if lifted != pan {
+        <PanFigure note={melody[pan]} pose={pose_at(kitchen.layout, pan, :hatch)}/>
+      }
+    }
+  </g>
+}
+
+view Stacks(melody: Melody, kitchen: Kitchen, lifted: Pan?) {
+  for stack in kitchen.layout.stacks() {
+    <room.StackFrame layout={kitchen.layout} stack={stack}/>
+    <g class="pile-{stack.name}">
+      for level, pan in kitchen.stacks[Int(stack)] key pan {
+        if lifted != pan {
+          <PanFigure note={melody[pan]} pose={pose_at(kitchen.layout, pan, :stack(stack, level))}/>
+        }
+      }
+    </g>
+  }
+}
+
+view Rack(melody: Melody, kitchen: Kitchen, is_clearing: Bool) {
+  <g class="rack" class.clearing={is_clearing}>
+    for hook, pan in kitchen.rack key pan {
+      pose = pose_at(kitchen.layout, pan, :rack(hook))
+      <g class="note-{melody[pan].name}">
+        <circle class="ripple" cx={pose.at.x} cy={pose.at.y} r="22"/>
+        <g class="swing"><PanFigure note={melody[pan]} pose={pose}/></g>
+      </g>
+    }
+  </g>
 }
 
 // The same picture in words, for a screen reader.

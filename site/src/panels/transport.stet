@@ -1,0 +1,32 @@
+// The controls that play the cycle.
+import icons { Icon }
+import ../player
+import ./parts { IconButton }
+
+pub view Transport() {
+  <div class="transport">
+    <button class="primary play" on.click={player.play_or_pause()}>
+      if player.is_looping {
+        <Icon name={icons.pause}/> "Pause"
+      } else {
+        <Icon name={icons.play}/> "Play"
+      }
+    </button>
+    <div class="steppers">
+      <IconButton label="Back to the start" icon={icons.skip_back} on.click={player.go_to(0)}/>
+      <IconButton label="Step back" icon={icons.chevron_left} on.click={player.step_back()}/>
+      <IconButton label="Step forward" icon={icons.chevron_right} on.click={player.step_forward()}/>
+    </div>
+    <label class="tempo">
+      "Tempo"
+      <input
+        type="range"
+        min={player.slowest}
+        max={player.fastest}
+        step="10"
+        value={player.tempo}
+        on.input={player.set_tempo(value)}
+      />
+    </label>
+  </div>
+}

@@ -1,9 +1,12 @@
 // The page, which is the kitchen with its controls around it.
 import widgets/tooltips
+import ./audio/speaker { Speaker, WebAudio }
 import ./bench
 import ./panels/transport { Transport }
 import ./player
 import ./scene/scene { Scene }
+
+with Speaker = WebAudio {}
 
 view Page() {
   <main>

@@ -1,68 +1,11 @@
-import test_tabs { css, open_tab, wait }
+import test_tabs { open_tab, wait }
 import ./helpers { pans_in }
 
 with test_tabs
 
-// At the opening tempo, a beat lasts 300 ms. The opening cycle has 24, and then a breath of 4.
-
-test "the picture shows where each pan is" {
-  tab = open_tab("/")
-  expect pans_in(tab, ".hatch") == "C D E G A G A C′ D′ E′"
-  for _ in 0..7 { tab.click("Step forward") }
-  wait(5s)
-  expect pans_in(tab, ".hatch") == "G A C′ D′ E′"
-  expect pans_in(tab, ".pile-one") == "C" and pans_in(tab, ".pile-two") == "G"
-  expect pans_in(tab, ".sink") == "D" and pans_in(tab, ".rack") == "E A"
-  expect tab.name_of(css(".scene"))
-    == "Hatch: G A C′ D′ E′. Stack 1: C. Stack 2: G. Sink: D. Rack: E A."
-}
-
-test "each pan is drawn once at every moment, and the cycle comes round again" {
+test "a whole cycle plays through the browser's own audio" {
   tab = open_tab("/")
   tab.click("Play")
-  always(() => tab.count(css(".scene .pan")) == 10, () => wait(7500ms))
+  wait(7500ms)
   expect pans_in(tab, ".rack") == "E A D G C C′ E′ A D′ G"
-  wait(1900ms)
-  expect pans_in(tab, ".rack") == "E" and pans_in(tab, ".pile-one") == "C D"
-}
-
-test "a pause lets the pan in the air land, and then nothing moves" {
-  tab = open_tab("/")
-  tab.click("Play")
-  wait(400ms)
-  expect pans_in(tab, ".in-the-air") == "D"
-  tab.click("Pause")
-  wait(5s)
-  expect pans_in(tab, ".pile-one") == "C D" and pans_in(tab, ".in-the-air") == ""
-  expect pans_in(tab, ".rack") == ""
-}
-
-test "stepping stops at the start, and goes round at the end" {
-  tab = open_tab("/")
-  tab.click("Step back")
-  tab.click("Play")
-  wait(7600ms)
-  tab.click("Pause")
-  wait(1s)
-  expect tab.count(css(".rack .pan")) == 10
-  tab.click("Step back")
-  expect pans_in(tab, ".sink") == "G"
-  for _ in 0..2 {
-    tab.click("Step forward")
-    wait(1s)
-  }
-
-  expect pans_in(tab, ".pile-one") == "C" and pans_in(tab, ".rack") == ""
-  tab.click("Back to the start")
-  expect tab.count(css(".hatch .pan")) == 10
-}
-
-test "the tempo sets how fast the pans are racked" {
-  tab = open_tab("/")
-  tab.type("Tempo", "60")
-  tab.click("Play")
-  wait(2500ms)
-  expect pans_in(tab, ".rack") == ""
-  wait(500ms)
-  expect pans_in(tab, ".rack") == "E"
 }

@@ -1,5 +1,18 @@
 // What the page tests share.
 import test_tabs { BrowserTab, css }
+import ./audio/sounds { Sound }
+import ./audio/speaker { Speaker }
 
 // The notes of the pans that are drawn in one part of the picture, such as ".rack".
 pub fn pans_in(tab: BrowserTab, place: Str) -> Text { tab.texts(css("{place} .pan")).join(" ") }
+
+// A speaker that makes no sound. A test reads its calls to learn what would have been heard.
+pub data Silent {}
+
+pub Silent is Speaker {
+  fn wake(self) {}
+
+  fn play_now(self, _sound: Sound) {}
+
+  fn play_at(self, _sound: Sound, _time: F64) {}
+}

@@ -28,5 +28,10 @@ pub view Transport() {
         on.input={player.set_tempo(value)}
       />
     </label>
+    <IconButton
+      label={if player.is_muted { "Unmute" } else { "Mute" }}
+      icon={if player.is_muted { icons.volume_x } else { icons.volume_2 }}
+      on.click={player.toggle_mute()}
+    />
   </div>
 }

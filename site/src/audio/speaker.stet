@@ -1,0 +1,99 @@
+// Sends sounds to the browser's Web Audio. It's behind a port, so that tests can listen in.
+import browser
+import ./sounds { Sound }
+import ./synth { render, room_echo, sample_rate }
+
+pub port Speaker {
+  // A browser only allows sound after a click or a key press, so this is called from one.
+  wake()
+  play_now(sound: Sound)
+
+  // The time is in milliseconds, on the clock that frames are timed by.
+  play_at(sound: Sound, time: F64)
+}
+
+data Rig { context: AudioContext, input: GainNode }
+
+var rig: Rig? = none
+var buffers = Map<Sound, AudioBuffer>()
+
+// The audio clock's lead over the frame clock, in seconds.
+var clock_lead = 0.0
+
+pub data WebAudio {}
+
+pub WebAudio is Speaker {
+  fn wake(self) { wake_rig() }
+
+  fn play_now(self, sound: Sound) { start(sound, 0.0) }
+
+  fn play_at(self, sound: Sound, time: F64) { start(sound, audio_time(time)) }
+}
+
+fn wake_rig() {
+  if @rig is none and window.supports("AudioContext") { @rig = build_rig() }
+  if @rig is some(rig) and rig.context.state != :running { resume(rig.context) }
+}
+
+action resume(context: AudioContext) {
+  restart if running
+
+  // If the browser refuses, the next click tries again.
+  await context.resume() catch _ {}
+}
+
+// Each sound goes to the limiter both directly and by way of the room's echo.
+fn build_rig() -> Rig {
+  context = AudioContext(sample_rate: sample_rate)
+  input = GainNode(context)
+  echo = ConvolverNode(context, buffer: to_buffer(room_echo()))
+  echo_level = GainNode(context, gain: 0.35)
+  limiter = DynamicsCompressorNode(context, threshold: -9, knee: 6, ratio: 12)
+  input.connect(limiter)
+  input.connect(echo)
+  echo.connect(echo_level)
+  echo_level.connect(limiter)
+  limiter.connect(context.destination)
+  Rig { context, input }
+}
+
+// The audio clock moves in jumps, so reading it for each sound would make the rhythm wobble. The
+// lead is kept until the two clocks have plainly drifted apart.
+fn audio_time(frame_time: F64) -> F64 {
+  context = @rig?.context else return 0.0
+  lead = context.current_time - window.performance.now() / 1000.0
+  if (lead - @clock_lead).abs() > 0.04 { @clock_lead = lead }
+  max(frame_time / 1000.0 + @clock_lead, 0.0)
+}
+
+fn start(sound: Sound, when: F64) {
+  Rig { context, input } = @rig else return
+  source = AudioBufferSourceNode(context, buffer: buffer_for(sound))
+  panner = StereoPannerNode(context, pan: side_of(sound))
+  source.connect(panner)
+  panner.connect(input)
+  source.start(when)
+}
+
+// From -1 to 1. A sound comes from the side of the picture that makes it.
+fn side_of(sound: Sound) -> F64 {
+  match sound {
+    :clank(stack) => -0.6 + 0.2 * F64(Int(stack))
+    :plop | :splash => 0.45
+    :ring(_) => 0.15
+    :knock | :thump => 0.0
+  }
+}
+
+fn buffer_for(sound: Sound) -> AudioBuffer {
+  if @buffers.get(sound) is some(buffer) { return buffer }
+  buffer = to_buffer(render(sound))
+  @buffers[sound] = buffer
+  buffer
+}
+
+fn to_buffer(samples: [F64]) -> AudioBuffer {
+  buffer = AudioBuffer(length: samples.size, sample_rate: sample_rate)
+  buffer.copy_to_channel(Float32Array(samples.map(sample => F32(sample))), 0)
+  buffer
+}

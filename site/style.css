@@ -49,3 +49,19 @@ main {
 .masthead p { margin: 0; }
 
 .stage { overflow: hidden; border: 1px solid var(--line); border-radius: 14px; background: var(--sheet); }
+
+.work { display: grid; grid-template-columns: minmax(0, 1fr); gap: 0.75rem; }
+
+.panel { display: grid; grid-template-columns: minmax(0, 1fr); gap: 0.625rem; padding: 0.625rem 0.875rem 0.875rem; border: 1px solid var(--line); border-radius: 14px; background: var(--sheet); }
+.panel > header { display: flex; gap: 0.25rem; align-items: center; min-height: 2rem; }
+.panel > header > h2 { margin: 0 0.375rem 0 0; font-size: 1.125rem; }
+.panel > header > p { flex: 1; margin: 0; color: var(--muted-foreground); }
+.hint { margin: 0; color: var(--muted-foreground); }
+
+.move-stack, li:has(> .move-stack) { --move: light-dark(#9a531c, #f0b37c); }
+.move-unstack, li:has(> .move-unstack) { --move: light-dark(#7249a3, #c9aef0); }
+.move-rinse, li:has(> .move-rinse) { --move: light-dark(#0f6e86, #77d2e6); }
+.move-rest, li:has(> .move-rest) { --move: light-dark(#6a665e, #b5b3aa); }
+
+.tune { display: inline-flex; gap: 2px; vertical-align: middle; }
+.dot { display: grid; place-items: center; width: 1.625rem; height: 1.625rem; border-radius: 50%; background: var(--note); box-shadow: inset 0 0 0 1px #0003; color: var(--on-note); font-size: 0.75rem; }

@@ -1,6 +1,8 @@
-// The setup that the player is working on.
-import ./rules/kitchen { Layout }
-import ./rules/setup { Setup }
+// The setup that's being worked on, and each way to change it.
+import extra/undo { History }
+import ./player
+import ./rules/kitchen { Layout, Move }
+import ./rules/setup { Routine, Setup, max_steps }
 
 const opening = Setup {
   melody: [:c, :d, :e, :g, :a, :g, :a, :high_c, :high_d, :high_e],
@@ -12,5 +14,50 @@ const opening = Setup {
 }
 
 pub var current = opening
+var history = History<Setup>.new()
+
 pub live washed = @current.cycle()
 pub live tune = @current.tune()
+pub live can_undo = @history.can_undo()
+pub live can_redo = @history.can_redo()
+pub live is_routine_full = @current.routine.size == max_steps
+
+// Every change comes through here. It makes a different cycle, which is played from its start.
+pub fn load(setup: Setup) {
+  if setup != @current { @history.record(replace(edit @current, setup)) }
+  player.go_to(0)
+}
+
+pub fn undo() {
+  if @history.undo(edit @current) { player.go_to(0) }
+}
+
+pub fn redo() {
+  if @history.redo(edit @current) { player.go_to(0) }
+}
+
+// Unless the cycle is playing, the dishwasher acts out the new step.
+pub fn add_step(move: Move) {
+  routine = Routine.of(@current.routine + [move]) else return
+  set_routine(routine)
+  act_out(routine.size - 1)
+}
+
+fn act_out(step: Int) {
+  if player.is_looping { return }
+  if @washed.beats.get(step)?.cue == some(:step(step)) {
+    player.play_beat(step)
+  } else {
+    player.go_to(step)
+  }
+}
+
+pub fn remove_step(index: Int) {
+  if not (0 <= index < @current.routine.size) { return }
+  set_routine(@current.routine[..index] + @current.routine[index + 1..])
+
+  // Stay at the same point of the first lap, ready for another try.
+  if not player.is_looping { player.go_to(index) }
+}
+
+pub fn set_routine(routine: Routine) { load(Setup { ..@current, routine }) }

@@ -24,6 +24,9 @@ pub var is_muted = false
 var next_to_sound = 0
 
 pub live is_looping = @motion == :looping
+
+// The beat that's being played, or that has just been.
+pub live latest_beat = bench.washed.beats.get(beat_at(@position.ceil()) - 1)
 live beat_ms = 60_000.0 / F64(@tempo)
 live beat_count = bench.washed.beats.size
 

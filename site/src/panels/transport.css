@@ -3,3 +3,4 @@
 .steppers { display: flex; }
 .tempo { display: flex; gap: 0.5rem; align-items: center; margin-inline-start: auto; }
 .tempo input { width: 6.5rem; }
+.narration { flex: 1 1 12rem; margin: 0; color: var(--muted-foreground); }

@@ -1,6 +1,8 @@
 // The controls that play the cycle.
 import icons { Icon }
+import ../bench
 import ../player
+import ../words { narrate }
 import ./parts { IconButton }
 
 pub view Transport() {
@@ -17,6 +19,15 @@ pub view Transport() {
       <IconButton label="Step back" icon={icons.chevron_left} on.click={player.step_back()}/>
       <IconButton label="Step forward" icon={icons.chevron_right} on.click={player.step_forward()}/>
     </div>
+    <p class="narration" aria-live={if player.is_looping { "off" } else { "polite" }}>
+      if player.latest_beat is some(beat) {
+        {narrate(beat, bench.current.melody)}
+      } else if player.position == 0.0 {
+        "Press Play, with your sound on."
+      } else {
+        "All racked. Here comes the next lot."
+      }
+    </p>
     <label class="tempo">
       "Tempo"
       <input

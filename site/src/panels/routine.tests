@@ -1,0 +1,84 @@
+import test_tabs { css, open_tab, wait }
+import ../audio/speaker { Speaker }
+import ../helpers { Silent, pans_in, promised_tune, steps, write_routine }
+
+with test_tabs, Speaker = Silent {}
+
+test "the routine that the empty editor suggests swaps each pair, as it says" {
+  tab = open_tab("/")
+  tab.click("Clear")
+  expect tab.has_text(css(".steps"), "Try Stack 1, Rinse, Unstack 1, Rinse, which swaps each pair")
+  expect tab.is_visible("With no routine, the dishwasher just rinses each pan in turn.")
+  expect promised_tune(tab) == "C D E G A G A C′ D′ E′"
+
+  write_routine(tab, "Stack 1, Rinse, Unstack 1, Rinse")
+  expect promised_tune(tab) == "D C G E G A C′ A E′ D′"
+  expect tab.is_visible("Done in 5 laps, with no misses.") and tab.is_visible("4 steps, on a loop")
+}
+
+test "a new step is acted out, marked and narrated" {
+  tab = open_tab("/")
+  write_routine(tab, "Stack 2, Rinse")
+  wait(1s)
+  expect pans_in(tab, ".pile-two") == "C" and pans_in(tab, ".rack") == "D"
+  expect tab.texts(css("[aria-current=step]")) == ["Rinse"]
+  expect tab.is_visible("Step 2: D is rinsed, and rings.")
+
+  tab.click("Add Unstack 1")
+  wait(1s)
+  expect tab.is_visible("Step 3 misses: that stack is empty.")
+  expect tab.texts(css(".idle")) == ["Unstack 1"]
+}
+
+test "a routine that gets stuck says so, and its pans are still all racked" {
+  tab = open_tab("/")
+  write_routine(tab, "Stack 1")
+  expect tab.is_visible("Lap 5 gets nowhere, so 10 pans are cleared up at closing time.")
+  tab.click("Play")
+  wait(1700ms)
+  expect tab.is_visible("Closing time: G drops into the sink.")
+  wait(4200ms)
+  expect pans_in(tab, ".rack") == "G E D C A G A C′ D′ E′"
+}
+
+test "misses are counted" {
+  tab = open_tab("/")
+  write_routine(tab, "Unstack 2, Rinse")
+  expect tab.is_visible("Done in 10 laps, with 10 misses.")
+}
+
+test "steps are removed, and that can be undone and redone" {
+  tab = open_tab("/")
+  write_routine(tab, "Stack 1, Rinse, Rest, Rinse")
+  tab.click("Remove step 2")
+  expect steps(tab) == "Stack 1, Rest, Rinse"
+  tab.click("Undo")
+  expect steps(tab) == "Stack 1, Rinse, Rest, Rinse"
+  tab.click("Redo")
+  expect steps(tab) == "Stack 1, Rest, Rinse" and tab.is_disabled("Redo")
+}
+
+test "a step is moved by dragging or by the keys" {
+  tab = open_tab("/")
+  write_routine(tab, "Stack 1, Rinse, Rest")
+  tab.drag("Move step 3, Rest", "Move step 1, Stack 1")
+  wait(1s)
+  expect steps(tab) == "Rest, Stack 1, Rinse"
+
+  tab.press_in("Move step 2, Stack 1", "space")
+  tab.press("right")
+  tab.press("space")
+  wait(1s)
+  expect steps(tab) == "Rest, Rinse, Stack 1" and tab.is_focused("Move step 3, Stack 1")
+  expect tab.is_visible("Play")
+}
+
+test "a change while it plays begins a fresh cycle, and goes on playing" {
+  tab = open_tab("/")
+  tab.click("Play")
+  wait(6s)
+  write_routine(tab, "Rinse")
+  expect pans_in(tab, ".rack") == "" and tab.is_visible("Pause")
+  wait(950ms)
+  expect pans_in(tab, ".rack") == "C D E"
+}

@@ -50,7 +50,7 @@ main {
 
 .stage { overflow: hidden; border: 1px solid var(--line); border-radius: 14px; background: var(--sheet); }
 
-.work { display: grid; grid-template-columns: minmax(0, 1fr); gap: 0.75rem; }
+.column { display: grid; grid-template-columns: minmax(0, 1fr); gap: 0.75rem; }
 
 .panel { display: grid; grid-template-columns: minmax(0, 1fr); gap: 0.625rem; padding: 0.625rem 0.875rem 0.875rem; border: 1px solid var(--line); border-radius: 14px; background: var(--sheet); }
 .panel > header { display: flex; gap: 0.25rem; align-items: center; min-height: 2rem; }

@@ -3,6 +3,7 @@ import widgets/tooltips
 import ./audio/speaker { Speaker, WebAudio }
 import ./bench
 import ./panels/transport { Transport }
+import ./panels/melody { MelodyPanel }
 import ./panels/routine { RoutinePanel }
 import ./player
 import ./scene/scene { Scene }
@@ -17,12 +18,15 @@ view Page() {
         <p>"Tuned pans come in as one melody. Wash them up, and they ring out as another."</p>
       </hgroup>
     </header>
-    <div class="work">
+    <div class="column">
       <div class="stage">
         <Scene melody={bench.current.melody} cycle={bench.washed} position={player.position}/>
         <Transport/>
       </div>
       <RoutinePanel/>
+    </div>
+    <div class="column">
+      <MelodyPanel/>
     </div>
     <tooltips.Tooltips/>
   </main>

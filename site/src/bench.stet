@@ -1,11 +1,13 @@
 // The setup that's being worked on, and each way to change it.
 import extra/undo { History }
+import ./rules/notes { Melody }
+import ./songs { songs }
 import ./player
 import ./rules/kitchen { Layout, Move }
 import ./rules/setup { Routine, Setup, max_steps }
 
 const opening = Setup {
-  melody: [:c, :d, :e, :g, :a, :g, :a, :high_c, :high_d, :high_e],
+  melody: songs[0].melody,
   layout: Layout { stack_count: 2, height: 4 },
   routine: [
     :stack(:one), :stack(:one), :rinse, :stack(:two), :rinse, :rest,
@@ -61,3 +63,7 @@ pub fn remove_step(index: Int) {
 }
 
 pub fn set_routine(routine: Routine) { load(Setup { ..@current, routine }) }
+
+pub fn set_melody(melody: Melody) { load(Setup { ..@current, melody }) }
+
+pub fn set_layout(layout: Layout) { load(Setup { ..@current, layout }) }

@@ -2,6 +2,7 @@
 import ./audio/sounds { sounds_of }
 import ./audio/speaker { Speaker }
 import ./bench
+import ./rules/notes { Note }
 import ./timing { beat_at, landing, loop_length }
 
 pub const slowest = 60
@@ -33,6 +34,12 @@ live beat_count = bench.washed.beats.size
 pub fn set_tempo(tempo: Int) { @tempo = tempo.clamp(slowest, fastest) }
 
 pub fn toggle_mute() { @is_muted = not @is_muted }
+
+// Rings one pan, for someone who's choosing a note.
+pub fn ring(note: Note) {
+  Speaker.wake()
+  if not @is_muted { Speaker.play_now(:ring(note)) }
+}
 
 pub fn play_or_pause() {
   Speaker.wake()

@@ -6,7 +6,7 @@
 .steps :global(.sortable-row) { gap: 0; padding: 0; border: 1px solid color-mix(in oklab, var(--move), transparent 55%); border-radius: 8px; background: color-mix(in oklab, var(--move), var(--sheet) 88%); color: var(--move); box-shadow: none; }
 .steps :global(.sortable-row):has([aria-current]) { background: var(--move); color: var(--sheet); }
 .steps :global(.sortable-row):has(.idle) { border-style: dashed; }
-.steps :global(.sortable-handle) { width: 1.25rem; min-width: 0; height: 1.875rem; min-height: 0; margin: 0; padding: 0.5625rem 0.375rem; color: inherit; opacity: 0.6; }
+.steps :global(.sortable-handle) { width: 1.25rem; min-width: 0; height: 1.875rem; min-height: 0; margin: 0; padding: 0.375rem 0.25rem; color: inherit; opacity: 0.45; }
 
 .step { display: flex; align-items: center; font-size: 0.8125rem; font-weight: 600; white-space: nowrap; }
 .idle .name { text-decoration: line-through; opacity: 0.7; }

@@ -65,3 +65,7 @@ main {
 
 .tune { display: inline-flex; gap: 2px; vertical-align: middle; }
 .dot { display: grid; place-items: center; width: 1.625rem; height: 1.625rem; border-radius: 50%; background: var(--note); box-shadow: inset 0 0 0 1px #0003; color: var(--on-note); font-size: 0.75rem; }
+
+.strip { display: flex; flex-wrap: wrap; gap: 2px; }
+.strip > span { display: flex; align-items: center; height: 1.25rem; padding-inline: 0.1875rem; border-radius: 4px; background: color-mix(in oklab, var(--move), var(--sheet) 86%); color: var(--move); font-size: 0.6875rem; font-weight: 700; }
+.strip svg { width: 0.75rem; height: 0.75rem; }

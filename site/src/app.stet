@@ -4,6 +4,7 @@ import ./audio/speaker { Speaker, WebAudio }
 import ./bench
 import ./panels/transport { Transport }
 import ./panels/melody { MelodyPanel }
+import ./panels/request { RequestPanel }
 import ./panels/routine { RoutinePanel }
 import ./player
 import ./scene/scene { Scene }
@@ -27,6 +28,7 @@ view Page() {
     </div>
     <div class="column">
       <MelodyPanel/>
+      <section class="panel"><RequestPanel/></section>
     </div>
     <tooltips.Tooltips/>
   </main>

@@ -30,6 +30,11 @@ pub fn load(setup: Setup) {
   player.go_to(0)
 }
 
+pub fn perform(setup: Setup) {
+  load(setup)
+  if not player.is_looping { player.play_or_pause() }
+}
+
 pub fn undo() {
   if @history.undo(edit @current) { player.go_to(0) }
 }

@@ -1,6 +1,6 @@
 // How the page puts moves and cycles into words.
 import ./rules/cycle { Beat, Cycle }
-import ./rules/kitchen { Move, Snag }
+import ./rules/kitchen { Layout, Move, Snag }
 import ./rules/notes { Note }
 
 pub fn move_name(move: Move) -> Text {
@@ -10,6 +10,10 @@ pub fn move_name(move: Move) -> Text {
     :rinse => "Rinse"
     :rest => "Rest"
   }
+}
+
+pub fn layout_name(layout: Layout) -> Text {
+  "{layout.stack_count.with_noun("stack", "stacks")} of height {layout.height}"
 }
 
 table excuse(snag: Snag) -> Str {

@@ -1,5 +1,6 @@
 // Small pieces that several panels use.
 import icons { Drawing, Icon }
+import ../words { move_name }
 import ../rules/kitchen { Move }
 import ../rules/notes { Note }
 
@@ -12,6 +13,18 @@ pub view IconButton(label: Str, icon: Drawing, ...button) {
 pub view Tune(notes: [Note], ...span) {
   <span class="tune" ...>
     for i, note in notes key i { <b class="dot note-{note.name}">{note.label}</b> }
+  </span>
+}
+
+// A routine drawn small.
+pub view Strip(routine: [Move]) {
+  <span class="strip" role="img" aria-label={routine.map(move_name).join(", ")}>
+    for i, move in routine key i {
+      <span class="move-{kind_of(move)}">
+        <Icon name={icon_for(move)}/>
+        {move.stack_used()?.label else ""}
+      </span>
+    }
   </span>
 }
 

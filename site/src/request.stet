@@ -1,0 +1,80 @@
+// The tune that's being requested, and the search for a routine that rings it.
+import random
+import worker
+import ./bench
+import ./player
+import ./rules/kitchen { Pan }
+import ./rules/notes { Note }
+import ./search/answer { Answer }
+import ./search/goal { Goal }
+
+pub type Search = incomplete | running | unavailable | answered(Answer)
+
+// A request is an order for one melody's pans, so it means nothing once the melody has changed.
+data Draft { melody: List<Note>, picks: List<Pan> }
+
+var draft = Draft { melody: [], picks: [] }
+
+// An answer is kept with its goal, so that it can't be shown for any other.
+var latest: (Goal, Search)? = none
+
+live melody = bench.current.melody
+live pans = List.filled_by(@melody.size, pan => Int(pan))
+
+pub live picks: List<Pan> = if @draft.melody == @melody { @draft.picks } else { [] }
+pub live tune = @picks.map(pan => @melody[pan])
+
+live wanted: Goal? = if @picks.size == @melody.size {
+  Goal { melody: @melody, layout: bench.current.layout, tune: @tune }
+} else {
+  none
+}
+
+pub live search: Search = if @wanted is none {
+  :incomplete
+} else if @latest is some((goal, search)) and @wanted == goal {
+  search
+} else {
+  :running
+}
+
+task look_for_routine {
+  restart on @wanted
+
+  goal = @wanted else return
+  found = await worker.run(() => answer.answer(goal))
+  @latest = (goal, if found is some(reply) { :answered(reply) } else { :unavailable })
+}
+
+// Adds the pan to the end of the request, or takes it out if it's already there.
+pub fn toggle(pan: Pan) {
+  if @picks.has(pan) { return set_picks(@picks.filter(other => other != pan)) }
+  set_picks(@picks + [pan])
+  player.ring(@melody[pan])
+}
+
+pub fn start_over() { set_picks([]) }
+
+pub table Order | label: Str {
+  backwards     | "Backwards"
+  rising        | "Rising"
+  falling       | "Falling"
+  shuffled      | "Shuffle"
+}
+
+pub fn pick_all(order: Order) {
+  set_picks(match order {
+    :backwards => @pans.reversed()
+    :rising => @pans.sorted_by(pan => @melody[pan].semitones)
+    :falling => @pans.sorted_by(pan => -@melody[pan].semitones)
+    :shuffled => shuffled(@pans)
+  })
+}
+
+fn shuffled(take pans: List<Pan>) -> List<Pan> {
+  var rng = random.new(Random.below(1_000_000_000))
+  rng.shuffle(edit pans)
+  pans
+}
+
+fn set_picks(picks: List<Pan>) { @draft = Draft { melody: @melody, picks } }

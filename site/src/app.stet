@@ -4,7 +4,7 @@ import ./audio/speaker { Speaker, WebAudio }
 import ./bench
 import ./panels/transport { Transport }
 import ./panels/melody { MelodyPanel }
-import ./panels/request { RequestPanel }
+import ./panels/ideas { IdeasPanel }
 import ./panels/routine { RoutinePanel }
 import ./player
 import ./scene/scene { Scene }
@@ -28,7 +28,7 @@ view Page() {
     </div>
     <div class="column">
       <MelodyPanel/>
-      <section class="panel"><RequestPanel/></section>
+      <IdeasPanel/>
     </div>
     <tooltips.Tooltips/>
   </main>

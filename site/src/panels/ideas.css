@@ -1,0 +1,1 @@
+.idea { display: grid; grid-template-columns: minmax(0, 1fr); gap: 0.625rem; margin: 0; padding: 0; }

@@ -1,15 +1,18 @@
 // The ways to come by a routine, a tab for each.
 import widgets/tabs
+import ../scores
 import ./request { RequestPanel }
+import ./tickets { TicketsPanel }
 import ./variations { VariationsPanel }
 
 table Idea   | title: Str {
   request    | "Request a tune"
   variations | "Variations"
+  tickets    | "Chef’s tickets"
 }
 
 pub view IdeasPanel() {
-  var shown = Idea.request
+  var shown = if scores.ticket is none { Idea.request } else { Idea.tickets }
 
   <section class="panel" aria-label="Ideas">
     <tabs.Tabs
@@ -25,6 +28,7 @@ pub view IdeasPanel() {
       match @shown {
         :request => <RequestPanel/>
         :variations => <VariationsPanel/>
+        :tickets => <TicketsPanel/>
       }
     </tabs.Panel>
   </section>

@@ -2,7 +2,7 @@
 .steps .hint { margin: 0.375rem; }
 
 /* The rows and their handles are extra/sortable's. */
-.steps :global(.sortable) { gap: 0.3125rem; }
+.steps :global(.sortable) { gap: 0.3125rem; min-height: 0; }
 .steps :global(.sortable-row) { gap: 0; padding: 0; border: 1px solid color-mix(in oklab, var(--move), transparent 55%); border-radius: 8px; background: color-mix(in oklab, var(--move), var(--sheet) 88%); color: var(--move); box-shadow: none; }
 .steps :global(.sortable-row):has([aria-current]) { background: var(--move); color: var(--sheet); }
 .steps :global(.sortable-row):has(.idle) { border-style: dashed; }

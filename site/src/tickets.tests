@@ -1,0 +1,12 @@
+import ./search/goal { Goal }
+import ./search/loops { find_loop }
+
+test "every ticket can be served in its par, and in no fewer steps" {
+  for ticket in tickets {
+    goal = Goal { melody: copy ticket.melody, layout: ticket.layout, tune: copy ticket.tune }
+    routine = find_loop(goal, ticket.par) else panic("{ticket.title} can't be served in par")
+    expect routine.size == ticket.par
+    expect Setup { ..ticket.blank_setup(), routine }.plays(ticket.tune)
+    expect ticket_for(ticket.blank_setup()) == ticket
+  }
+}

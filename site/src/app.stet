@@ -3,6 +3,7 @@ import widgets/tooltips
 import ./audio/speaker { Speaker, WebAudio }
 import ./bench
 import ./panels/transport { Transport }
+import ./panels/journeys { JourneysPanel }
 import ./panels/melody { MelodyPanel }
 import ./panels/ideas { IdeasPanel }
 import ./panels/routine { RoutinePanel }
@@ -25,6 +26,7 @@ view Page() {
         <Transport/>
       </div>
       <RoutinePanel/>
+      <JourneysPanel/>
     </div>
     <div class="column">
       <MelodyPanel/>

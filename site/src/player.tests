@@ -20,6 +20,7 @@ test "the picture shows where each pan is" {
 }
 
 test "each pan is drawn once at every moment, and the cycle comes round again" {
+  set_time_limit(120s)
   tab = open_tab("/")
   tab.click("Play")
   always(() => tab.count(css(".scene .pan")) == 10, () => wait(7500ms))

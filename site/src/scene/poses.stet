@@ -22,7 +22,7 @@ pub fn eased(share: F64) -> F64 { (1.0 - (share.clamp(0.0, 1.0) * pi).cos()) / 2
 // A pan with a tilt of 0 faces us against the back wall. At 1 it lies flat, close up.
 pub data Pose { at: Point, tilt: F64 }
 
-pub const under_tap = Point { x: 858.0, y: 362.0 }
+pub const under_tap = Point { x: 858.0, y: 340.0 }
 
 pub fn hatch_x(pan: Int) -> F64 { 56.0 + 42.5 * F64(pan) }
 

@@ -1,5 +1,8 @@
 // The page, which is the kitchen with its controls around it.
+import icons { Icon }
+import widgets/toasts
 import widgets/tooltips
+import ./sharing
 import ./audio/speaker { Speaker, WebAudio }
 import ./bench
 import ./panels/transport { Transport }
@@ -19,6 +22,11 @@ view Page() {
         <h1>"The Dishwasher’s Pan Stacks"</h1>
         <p>"Tuned pans come in as one melody. Wash them up, and they ring out as another."</p>
       </hgroup>
+      <div class="row">
+        <button class="ghost" on.click={sharing.copy_link()}>
+          <Icon name={icons.link}/>"Copy link"
+        </button>
+      </div>
     </header>
     <div class="column">
       <div class="stage">
@@ -32,6 +40,7 @@ view Page() {
       <MelodyPanel/>
       <IdeasPanel/>
     </div>
+    <toasts.ToastList/>
     <tooltips.Tooltips/>
   </main>
 }

@@ -1,12 +1,13 @@
 // The setup that's being worked on, and each way to change it.
 import extra/undo { History }
 import ./rules/notes { Melody }
+import ./sharing
 import ./songs { songs }
 import ./player
 import ./rules/kitchen { Layout, Move }
 import ./rules/setup { Routine, Setup, max_steps }
 
-const opening = Setup {
+pub const opening = Setup {
   melody: songs[0].melody,
   layout: Layout { stack_count: 2, height: 4 },
   routine: [
@@ -15,7 +16,7 @@ const opening = Setup {
   ],
 }
 
-pub var current = opening
+pub var current = sharing.setup_in_address() else opening
 var history = History<Setup>.new()
 
 pub live washed = @current.cycle()

@@ -1,0 +1,36 @@
+// Keeps the setup in the page's address, so that a reload or a link brings it back.
+import browser
+import router
+import widgets/toasts
+import ./bench
+import ./link
+import ./rules/setup { Setup }
+
+pub fn setup_in_address() -> Setup? { link.from_code(try router.query("wash")) }
+
+task explain_broken_link {
+  if router.query("wash") is not none and setup_in_address() is none {
+    toasts.show("That link is damaged, so here’s the usual kitchen.", kind: :warning)
+  }
+}
+
+task keep_address {
+  restart on bench.current
+
+  // Some browsers refuse a page that changes its address many times a second.
+  await sleep(300ms)
+  if bench.current != (setup_in_address() else bench.opening) {
+    router.replace("?wash={link.to_code(bench.current)}")
+  }
+}
+
+pub action copy_link() {
+  skip if running
+
+  address = "{window.location.origin}{window.location.pathname}?wash={link.to_code(bench.current)}"
+  if await Clipboard.write(address) {
+    toasts.show("Link copied. It has your melody, stacks and routine.", kind: :success)
+  } else {
+    toasts.show("This browser wouldn’t copy it. The address bar has the same link.", kind: :warning)
+  }
+}

@@ -26,6 +26,13 @@ view Page() {
         <button class="ghost" on.click={sharing.copy_link()}>
           <Icon name={icons.link}/>"Copy link"
         </button>
+        <button
+          class="ghost"
+          aria-busy={sharing.save_sound.running}
+          on.click={sharing.save_sound()}
+        >
+          <Icon name={icons.download}/>"Save sound"
+        </button>
       </div>
     </header>
     <div class="column">

@@ -1,9 +1,13 @@
-// Keeps the setup in the page's address, so that a reload or a link brings it back.
+// The ways to keep a piece or pass it on. The setup is kept in the page's address, so that a reload
+// or a link brings it back, and its sound can be saved as a file.
 import browser
 import router
+import worker
 import widgets/toasts
+import ./audio/recording { can_record, max_minutes, record }
 import ./bench
 import ./link
+import ./player
 import ./rules/setup { Setup }
 
 pub fn setup_in_address() -> Setup? { link.from_code(try router.query("wash")) }
@@ -32,5 +36,24 @@ pub action copy_link() {
     toasts.show("Link copied. It has your melody, stacks and routine.", kind: :success)
   } else {
     toasts.show("This browser wouldn’t copy it. The address bar has the same link.", kind: :warning)
+  }
+}
+
+pub action save_sound() {
+  skip if running
+
+  (setup, tempo) = (bench.current, player.tempo)
+  if not can_record(setup, tempo) {
+    toasts.show(
+      "That would run for over {max_minutes} minutes. Raise the tempo, or shorten the routine.",
+      kind: :warning,
+    )
+    return
+  }
+
+  if await worker.run(() => record(setup, tempo)) is some(wav) {
+    Files.download(File([Uint8Array(wav)], "pan-stacks.wav", type: "audio/wav"))
+  } else {
+    toasts.show("The recording couldn’t start. Reload the page to try again.", kind: :error)
   }
 }

@@ -38,3 +38,22 @@ test "a routine stops growing at its limit" {
   expect tab.is_disabled("Add Rest") and tab.is_visible("A routine can have up to 120 steps.")
   expect tab.is_visible("120 steps, on a loop")
 }
+
+test "the sound is saved at the chosen tempo" {
+  tab = open_tab("/?wash=c-1x1-r")
+  tab.type("Tempo", "480")
+  tab.click("Save sound")
+  wait(1s)
+  [file] = tab.downloads() else panic("there isn't just one file")
+
+  // Two cycles of four beats take a second, and the last note has 2.5 more to die away.
+  expect file.name == "pan-stacks.wav" and file.body.size == 44 + 2 * 154_350
+}
+
+test "a recording that would be enormous is refused" {
+  tab = open_tab("/?wash=cdefgabCDE-1x1-{"z".repeat(60)}r")
+  tab.click("Save sound")
+  wait(1s)
+  expect tab.has_text(css(".toast"), "That would run for over 5 minutes.")
+  expect tab.downloads().is_empty()
+}

@@ -1,0 +1,27 @@
+import ../rules/kitchen { Layout }
+import ./listening { loudest_note }
+
+// This takes 8 beats, and rings D, C, G and E on beats 1, 3, 5 and 7. With its breath, it's 12.
+const swap = Setup {
+  melody: [:c, :d, :e, :g],
+  layout: Layout { stack_count: 1, height: 1 },
+  routine: [:stack(:one), :rinse, :unstack(:one), :rinse],
+}
+
+fn samples_in(file: [u8]) -> List<F64> {
+  file[44..].chunks(2).map(pair => F64(i16.wrap(pair.le16(0) else panic("half a sample"))))
+}
+
+test "the recording has the tune twice through, on the beat" {
+  samples = samples_in(record(swap, 120))
+  heard = [1, 3, 5, 7, 13, 15, 17, 19].map(beat => loudest_note(samples[beat * 22_050..][..8000]))
+  expect heard == [1, 0, 4, 2, 1, 0, 4, 2]
+  expect samples.all(sample => sample.abs() <= 30_000.0)
+}
+
+test "the header gives the file's true size and rate" {
+  file = record(swap, 480)
+  expect file.size == 44 + 2 * 242_550
+  expect file.starts_with("RIFF") and file.le32(4) == u32(file.size - 8)
+  expect file.le32(24) == 44_100 and file.le32(40) == u32(file.size - 44)
+}

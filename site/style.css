@@ -31,7 +31,9 @@ main {
   grid-template-columns: minmax(0, 1fr) 23.5rem;
   gap: 0.875rem 1rem;
   align-items: start;
-  max-width: 88rem;
+
+  /* The picture grows with the width, so a short window gets a narrower page. */
+  max-width: clamp(68rem, 164vh, 100rem);
   margin-inline: auto;
   padding: 0.875rem 1.25rem 2rem;
 }
@@ -47,6 +49,7 @@ main {
 
 .masthead h1 { font-size: 1.75rem; line-height: 1.15; }
 .masthead p { margin: 0; }
+.masthead .row { --gap: 0.125rem; }
 
 .stage { overflow: hidden; border: 1px solid var(--line); border-radius: 14px; background: var(--sheet); }
 
@@ -69,3 +72,25 @@ main {
 .strip { display: flex; flex-wrap: wrap; gap: 2px; }
 .strip > span { display: flex; align-items: center; height: 1.25rem; padding-inline: 0.1875rem; border-radius: 4px; background: color-mix(in oklab, var(--move), var(--sheet) 86%); color: var(--move); font-size: 0.6875rem; font-weight: 700; }
 .strip svg { width: 0.75rem; height: 0.75rem; }
+
+/* In one column, the chart goes last, so that the controls stay near the picture. */
+@media (width < 60rem) {
+  main { grid-template-columns: minmax(0, 1fr); gap: 0.75rem; max-width: 48rem; }
+  .column { display: contents; }
+  .panel:has(.journeys) { order: 1; }
+}
+
+@media (width < 36rem) {
+  main { padding-inline: 0.5rem; }
+  .masthead { padding-inline: 0.375rem; }
+  .masthead h1 { font-size: 1.5rem; }
+  .masthead button { padding-inline: 0.5rem; }
+  .panel { padding-inline: 0.625rem; }
+  .dot { width: 1.5rem; height: 1.5rem; }
+}
+
+/* On a phone that's held upright, the kitchen stays in view while the controls scroll under it. */
+@media (width < 36rem) and (height > 43rem) {
+  html { scroll-padding-top: 18rem; }
+  .stage { position: sticky; top: 0; z-index: 5; box-shadow: 0 4px 12px #0003; }
+}

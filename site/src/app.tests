@@ -1,4 +1,4 @@
-import test_tabs { open_tab, wait }
+import test_tabs { css, open_tab, wait }
 import ./helpers { pans_in }
 
 with test_tabs
@@ -9,4 +9,21 @@ test "a whole cycle plays through the browser's own audio" {
   tab.click("Play")
   wait(7500ms)
   expect pans_in(tab, ".rack") == "E A D G C C′ E′ A D′ G"
+}
+
+test "ten pans fit a phone and a tablet, on every tab" {
+  set_time_limit(120s)
+  tab = open_tab("/?wash=gdecCfgDEb-2x2-121rabr")
+  tab.resize(each(360, 768), 800)
+  for title in ["Chef’s tickets", "Variations", "Request a tune"] {
+    tab.click(title)
+    wait(100ms)
+    expect not tab.overflows_horizontally(css("html"))
+      and not tab.overflows_horizontally(css(".panel"))
+  }
+}
+
+test "nothing that's pressed at random breaks the page" {
+  set_time_limit(300s)
+  open_tab("/").run_random_steps(60)
 }

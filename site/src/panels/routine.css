@@ -21,3 +21,8 @@
 
 .outcome { display: flex; flex-wrap: wrap; gap: 0.25rem 0.625rem; align-items: center; margin: 0; }
 .verdict:not(.warning) { color: var(--muted-foreground); }
+
+@media (width < 36rem) {
+  .adders > span { display: none; }
+  .adder { flex-basis: 30%; }
+}

@@ -4,3 +4,12 @@
 .tempo { display: flex; gap: 0.5rem; align-items: center; margin-inline-start: auto; }
 .tempo input { width: 6.5rem; }
 .narration { flex: 1 1 12rem; margin: 0; color: var(--muted-foreground); }
+
+@media (width < 36rem) {
+  .transport { gap: 0 0.25rem; padding: 0.375rem 0.5rem 0.25rem; }
+  .play { min-width: 5.25rem; padding-inline: 0.5rem; }
+  .steppers > :global(:first-child), .tempo span { display: none; }
+  .tempo { flex: 1 1 0; }
+  .tempo input { width: 100%; min-width: 0; }
+  .narration { order: 1; flex-basis: 100%; overflow: hidden; font-size: 0.8125rem; text-overflow: ellipsis; white-space: nowrap; }
+}

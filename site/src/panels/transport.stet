@@ -29,9 +29,10 @@ pub view Transport() {
       }
     </p>
     <label class="tempo">
-      "Tempo"
+      <span>"Tempo"</span>
       <input
         type="range"
+        aria-label="Tempo"
         min={player.slowest}
         max={player.fastest}
         step="10"

@@ -23,19 +23,25 @@ spec fn is_for(offer: Offer, goal: Goal) -> Bool {
   offer.setup.melody == goal.melody and offer.tune == goal.tune
 }
 
-// Prefers a short loop to the route. Failing that, the route's own beginning may be one.
+// Prefers a short loop to the route, which takes just one lap.
 fn best_offer(goal: Goal, route: [Move]) -> Offer {
   claim is_for(result, goal) and result.setup.layout == goal.layout
 
-  max_length = min(longest_loop(goal.layout.stack_count), route.size - 1)
-  routine = find_loop(goal, max_length) else copy route
-  for length in 1..=routine.size {
-    steps = Routine.of(copy routine[..length]) else break
-    setup = Setup { melody: copy goal.melody, layout: goal.layout, routine: steps }
-    if Offer.checked(setup, goal.tune) is some(offer) { return offer }
+  phrase = repeated_part(route)
+  max_length = min(longest_loop(goal.layout.stack_count), phrase.size - 1)
+  steps = find_loop(goal, max_length) else copy phrase
+  routine = Routine.of(steps) else panic("the search found a routine that's too long")
+  Offer.checked(Setup { melody: goal.melody, layout: goal.layout, routine }, goal.tune)
+    else panic("the search found a routine that doesn't ring the tune")
+}
+
+// The shortest beginning that makes the same moves as the whole route when it's looped.
+fn repeated_part(route: [Move]) -> [Move] {
+  for length in 1..route.size {
+    if route[length..] == route[..route.size - length] { return route[..length] }
   }
 
-  panic("the search found a routine that doesn't ring the tune")
+  route
 }
 
 fn with_more_room(goal: Goal) -> Offer? {

@@ -18,6 +18,17 @@ test "a tune with a pattern gets a short loop" {
   expect offer.setup.routine == [:stack(:one), :rinse, :unstack(:one), :rinse]
 }
 
+test "a route that repeats itself is offered as a loop, even a long one" {
+  offer = offer_for(Note.all, one_stack, Note.all[..5].reversed() + Note.all[5..].reversed())
+  expect offer.setup.routine.size == 13 and offer.setup.cycle().beats.size == 26
+}
+
+test "a long routine isn't trimmed at the cost of a lap of misses" {
+  tune: List<Note> = [:high_e, :high_c, :b, :g, :a, :e, :high_d, :d, :c, :f]
+  offer = offer_for(Note.all, Layout { stack_count: 3, height: 3 }, tune)
+  expect offer.setup.cycle().beats.all(beat => beat.outcome is :carried(_))
+}
+
 test "an impossible tune is offered on the smallest stacks that can make it" {
   goal = Goal {
     melody: [:c, :d, :e],

@@ -9,10 +9,14 @@ live plan = Chart { layout: bench.current.layout, beat_count: bench.washed.beats
 live threads = @plan.threads(bench.washed)
 
 pub view JourneysPanel() {
-  var is_scrubbing = false
+  // The beat that the pointer is held on, while it's down.
+  var held: Int? = none
 
+  // Going to the same beat at every twitch of the pointer would sound it over and over.
   fn scrub(event: PointerEvent) {
-    player.go_to(@plan.beat_near(event.x * chart.width / event.width))
+    beat = @plan.beat_near(event.x * chart.width / event.width)
+    if @held != beat { player.go_to(beat) }
+    @held = beat
   }
 
   <section class="panel" aria-label="Journeys">
@@ -25,13 +29,10 @@ pub view JourneysPanel() {
       viewBox="0 0 {chart.width} {@plan.height()}"
       role="img"
       aria-label="Each pan’s way from the hatch to the rack"
-      on.pointerdown={
-        @is_scrubbing = event.button == 0
-        if @is_scrubbing { scrub(event) }
-      }
-      on.pointermove={if @is_scrubbing { scrub(event) }}
-      on.pointerup={@is_scrubbing = false}
-      on.pointercancel={@is_scrubbing = false}
+      on.pointerdown={if event.button == 0 { scrub(event) }}
+      on.pointermove={if @held is not none { scrub(event) }}
+      on.pointerup={@held = none}
+      on.pointercancel={@held = none}
     >
       <Lanes/>
       <Beats/>

@@ -1,4 +1,4 @@
-import test_tabs { BrowserTab, css, open_tab }
+import test_tabs { BrowserTab, css, open_tab, wait }
 import ../audio/speaker { Speaker }
 import ../helpers { Silent, pans_in, write_routine }
 
@@ -54,4 +54,17 @@ test "an interrupted touch stops the winding" {
   tab.cancel_touch()
   tab.point_at(css(".journeys"), 70.0, 100.0)
   expect pans_in(tab, ".sink") == "C"
+}
+
+test "a pointer that trembles on one beat while the cycle plays sounds it only once" {
+  tab = open_swap()
+  tab.point_at(css(".journeys"), 250.0, 100.0)
+  tab.press("p")
+  tab.pointer_down()
+  for x in [252.0, 254.0, 256.0, 258.0] {
+    wait(50ms)
+    tab.point_at(css(".journeys"), x, 100.0)
+  }
+
+  expect Speaker.play_at.calls.count(call => call.args.sound == :ring(:d)) == 1
 }

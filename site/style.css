@@ -51,11 +51,25 @@ main {
 .masthead p { margin: 0; }
 .masthead .row { --gap: 0.125rem; }
 
-.stage { overflow: hidden; border: 1px solid var(--line); border-radius: 14px; background: var(--sheet); }
+.stage {
+  overflow: hidden;
+  border: 1px solid var(--line);
+  border-radius: 14px;
+  background: var(--sheet);
+}
 
 .column { display: grid; grid-template-columns: minmax(0, 1fr); gap: 0.75rem; }
 
-.panel { display: grid; grid-template-columns: minmax(0, 1fr); gap: 0.625rem; padding: 0.625rem 0.875rem 0.875rem; border: 1px solid var(--line); border-radius: 14px; background: var(--sheet); }
+.panel {
+  display: grid;
+  grid-template-columns: minmax(0, 1fr);
+  gap: 0.625rem;
+  padding: 0.625rem 0.875rem 0.875rem;
+  border: 1px solid var(--line);
+  border-radius: 14px;
+  background: var(--sheet);
+}
+
 .panel > header { display: flex; gap: 0.25rem; align-items: center; min-height: 2rem; }
 .panel > header > h2 { margin: 0 0.375rem 0 0; font-size: 1.125rem; }
 .panel > header > p { flex: 1; margin: 0; color: var(--muted-foreground); }
@@ -67,10 +81,33 @@ main {
 .move-rest, li:has(> .move-rest) { --move: light-dark(#6a665e, #b5b3aa); }
 
 .tune { display: inline-flex; gap: 2px; vertical-align: middle; }
-.dot { display: grid; place-items: center; width: 1.625rem; height: 1.625rem; border-radius: 50%; background: var(--note); box-shadow: inset 0 0 0 1px #0003; color: var(--on-note); font-size: 0.75rem; }
+
+.dot {
+  display: grid;
+  place-items: center;
+  width: 1.625rem;
+  height: 1.625rem;
+  border-radius: 50%;
+  background: var(--note);
+  box-shadow: inset 0 0 0 1px #0003;
+  color: var(--on-note);
+  font-size: 0.75rem;
+}
 
 .strip { display: flex; flex-wrap: wrap; gap: 2px; }
-.strip > span { display: flex; align-items: center; height: 1.25rem; padding-inline: 0.1875rem; border-radius: 4px; background: color-mix(in oklab, var(--move), var(--sheet) 86%); color: var(--move); font-size: 0.6875rem; font-weight: 700; }
+
+.strip > span {
+  display: flex;
+  align-items: center;
+  height: 1.25rem;
+  padding-inline: 0.1875rem;
+  border-radius: 4px;
+  background: color-mix(in oklab, var(--move), var(--sheet) 86%);
+  color: var(--move);
+  font-size: 0.6875rem;
+  font-weight: 700;
+}
+
 .strip svg { width: 0.75rem; height: 0.75rem; }
 
 /* In one column, the chart goes last, so that the controls stay near the picture. */

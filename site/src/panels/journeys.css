@@ -1,4 +1,11 @@
-.journeys { display: block; width: 100%; cursor: ew-resize; touch-action: pan-y; user-select: none; }
+.journeys {
+  display: block;
+  width: 100%;
+  cursor: ew-resize;
+  touch-action: pan-y;
+  user-select: none;
+}
+
 text { dominant-baseline: central; }
 .lane { fill: var(--well); }
 .lane-name { fill: var(--muted-foreground); font-size: 12px; }

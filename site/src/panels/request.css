@@ -1,10 +1,34 @@
 .pans { display: grid; grid-template-columns: repeat(10, minmax(0, 1fr)); gap: 3px; }
-.pans > * { width: 100%; height: auto; min-height: 0; aspect-ratio: 1; padding: 0; font-size: 0.8125rem; font-weight: 700; }
-.pans button { box-shadow: inset 0 0 0 1px #0003, 0 2px 0 #0004; transition: scale 0.12s, opacity 0.12s; }
+
+.pans > * {
+  width: 100%;
+  height: auto;
+  min-height: 0;
+  aspect-ratio: 1;
+  padding: 0;
+  font-size: 0.8125rem;
+  font-weight: 700;
+}
+
+.pans button {
+  box-shadow: inset 0 0 0 1px #0003, 0 2px 0 #0004;
+  transition: scale 0.12s, opacity 0.12s;
+}
+
 .pans button:hover { scale: 1.08; }
 .pans button[aria-pressed="true"] { opacity: 0.4; scale: 0.8; }
-.wanted { margin-inline: -0.375rem; padding: 0.375rem; border-radius: 2rem; background: var(--well); }
-.blank { border: 1.5px dashed color-mix(in oklab, var(--muted-foreground), transparent 50%); border-radius: 50%; }
+
+.wanted {
+  margin-inline: -0.375rem;
+  padding: 0.375rem;
+  border-radius: 2rem;
+  background: var(--well);
+}
+
+.blank {
+  border: 1.5px dashed color-mix(in oklab, var(--muted-foreground), transparent 50%);
+  border-radius: 50%;
+}
 
 .orders { display: flex; gap: 0.25rem; align-items: center; }
 .orders .small { flex: 1 1 auto; padding-inline: 0.375rem; }

@@ -3,18 +3,63 @@
 
 /* The rows and their handles are extra/sortable's. */
 .steps :global(.sortable) { gap: 0.3125rem; min-height: 0; }
-.steps :global(.sortable-row) { gap: 0; padding: 0; border: 1px solid color-mix(in oklab, var(--move), transparent 55%); border-radius: 8px; background: color-mix(in oklab, var(--move), var(--sheet) 88%); color: var(--move); box-shadow: none; }
+
+.steps :global(.sortable-row) {
+  gap: 0;
+  padding: 0;
+  border: 1px solid color-mix(in oklab, var(--move), transparent 55%);
+  border-radius: 8px;
+  background: color-mix(in oklab, var(--move), var(--sheet) 88%);
+  color: var(--move);
+  box-shadow: none;
+}
+
 .steps :global(.sortable-row):has([aria-current]) { background: var(--move); color: var(--sheet); }
 .steps :global(.sortable-row):has(.idle) { border-style: dashed; }
-.steps :global(.sortable-handle) { width: 1.25rem; min-width: 0; height: 1.875rem; min-height: 0; margin: 0; padding: 0.375rem 0.25rem; color: inherit; opacity: 0.45; }
 
-.step { display: flex; align-items: center; font-size: 0.8125rem; font-weight: 600; white-space: nowrap; }
+.steps :global(.sortable-handle) {
+  width: 1.25rem;
+  min-width: 0;
+  height: 1.875rem;
+  min-height: 0;
+  margin: 0;
+  padding: 0.375rem 0.25rem;
+  color: inherit;
+  opacity: 0.45;
+}
+
+.step {
+  display: flex;
+  align-items: center;
+  font-size: 0.8125rem;
+  font-weight: 600;
+  white-space: nowrap;
+}
+
 .idle .name { text-decoration: line-through; opacity: 0.7; }
-.remove { display: grid; place-items: center; width: 1.5rem; height: 1.875rem; color: inherit; opacity: 0.55; }
+
+.remove {
+  display: grid;
+  place-items: center;
+  width: 1.5rem;
+  height: 1.875rem;
+  color: inherit;
+  opacity: 0.55;
+}
+
 .remove:hover, .remove:focus-visible { opacity: 1; }
 
 .adders { display: flex; flex-wrap: wrap; gap: 0.375rem; align-items: center; }
-.adder { flex: 1 0 auto; padding-inline: 0.5rem; border: 0; background: var(--move); color: var(--sheet); box-shadow: 0 2px 0 color-mix(in oklab, var(--move), black 35%); }
+
+.adder {
+  flex: 1 0 auto;
+  padding-inline: 0.5rem;
+  border: 0;
+  background: var(--move);
+  color: var(--sheet);
+  box-shadow: 0 2px 0 color-mix(in oklab, var(--move), black 35%);
+}
+
 .adder:hover:enabled { filter: brightness(1.12); }
 .adder:active:enabled { translate: 0 2px; box-shadow: none; }
 .adder:disabled { opacity: 0.45; }

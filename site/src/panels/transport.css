@@ -1,4 +1,11 @@
-.transport { display: flex; flex-wrap: wrap; gap: 0.375rem 0.75rem; align-items: center; padding: 0.5rem 0.75rem; }
+.transport {
+  display: flex;
+  flex-wrap: wrap;
+  gap: 0.375rem 0.75rem;
+  align-items: center;
+  padding: 0.5rem 0.75rem;
+}
+
 .play { min-width: 6rem; }
 .steppers { display: flex; }
 .tempo { display: flex; gap: 0.5rem; align-items: center; margin-inline-start: auto; }
@@ -11,5 +18,13 @@
   .steppers > :global(:first-child), .tempo span { display: none; }
   .tempo { flex: 1 1 0; }
   .tempo input { width: 100%; min-width: 0; }
-  .narration { order: 1; flex-basis: 100%; overflow: hidden; font-size: 0.8125rem; text-overflow: ellipsis; white-space: nowrap; }
+
+  .narration {
+    order: 1;
+    flex-basis: 100%;
+    overflow: hidden;
+    font-size: 0.8125rem;
+    text-overflow: ellipsis;
+    white-space: nowrap;
+  }
 }

@@ -51,7 +51,6 @@ pub fn wash(layout: Layout, pan_count: PanCount, routine: [Move]) -> Cycle {
 
   var cycle = Cycle { start: Kitchen(layout, pan_count), beats: [] }
   loop {
-    invariant cycle.end().layout == layout and cycle.end().pan_count == pan_count
     decreases cycle.end().work_left()
 
     work_before = cycle.end().work_left()

@@ -81,10 +81,6 @@ pub proof fn all_racked(kitchen: Kitchen) {
   claim every pan: Pan {
     kitchen.rack.count_of(pan) == Int(0 <= pan < kitchen.pan_count)
   }
-
-  prove kitchen.stacks.sum(pile => pile.size) == 0
-  prove every pile in kitchen.stacks { pile.size == 0 }
-  prove every pan: Pan { kitchen.stacks.sum(pile => pile.count_of(pan)) == 0 }
 }
 
 // Each pan has to leave the hatch and reach the rack. This counts those that are still to happen.

@@ -42,7 +42,8 @@ has up to 120 steps and repeats until every pan is racked.
 - A requested tune has the melody's own notes, and fixes their order but not their rhythm. The offer
   is the shortest loop if there's one of up to 11, 8 or 7 steps, for one, two or three stacks. A
   longer offer may not be the shortest.
-- Any change starts the cycle again, and playing is held while the tab is hidden.
+- A change while it plays starts the cycle again. While it's paused, a new step is acted out.
+- Playing is held while the tab is hidden.
 
 ## The rules, and how they're kept
 

@@ -4,6 +4,7 @@ import ../bench
 import ../player
 import ../rules/kitchen { Layout, max_height, max_pans, max_stacks }
 import ../rules/notes { Note }
+import ../scores
 import ../songs { songs }
 import ./parts { IconButton }
 
@@ -31,7 +32,11 @@ pub view MelodyPanel() {
       <h2>"Melody"</h2>
       <p>"at the hatch"</p>
       <select aria-label="Song" value={@song_title} on.change={choose_song(value)}>
-        if @song_title.is_empty() { <option value="">"Your own"</option> }
+        if @song_title.is_empty() {
+          <option value="">
+            if scores.ticket is none { "Your own" } else { "From the chef" }
+          </option>
+        }
         for song in songs key song.title { <option value={song.title}>{song.title}</option> }
       </select>
     </header>

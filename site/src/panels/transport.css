@@ -10,7 +10,9 @@
 .steppers { display: flex; }
 .tempo { display: flex; gap: 0.5rem; align-items: center; margin-inline-start: auto; }
 .tempo input { width: 6.5rem; }
-.narration { flex: 1 1 12rem; margin: 0; color: var(--muted-foreground); }
+
+/* Two lines have to fit in a button's height, or the page would jump as the words change. */
+.narration { flex: 1 1 12rem; margin: 0; color: var(--muted-foreground); line-height: 1rem; }
 
 @media (width < 36rem) {
   .transport { gap: 0 0.25rem; padding: 0.375rem 0.5rem 0.25rem; }

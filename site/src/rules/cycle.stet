@@ -1,6 +1,6 @@
 // A cycle is one whole wash, from the first pan at the hatch to the last one on the rack.
 import ./kitchen {
-  Carry, Kitchen, Layout, Move, Outcome, Pan, PanCount, Stack, all_racked, is_step,
+  Carry, Kitchen, Layout, Move, Outcome, Pan, PanCount, Stack, all_racked, is_outcome_of, is_step,
 }
 
 // What called for a move: a step of the routine, or the clearing up at closing time.
@@ -13,6 +13,10 @@ pub type Cycle { start: Kitchen, pub readonly beats: List<Beat> }
   // From one beat to the next at most one pan moves, and nothing was on top of it.
   claim every i, beat in @beats {
     is_step(if i == 0 { @start } else { @beats[i - 1].after }, beat.outcome, beat.after)
+  }
+  // What happens on a beat is what its move calls for.
+  claim every i, beat in @beats {
+    is_outcome_of(if i == 0 { @start } else { @beats[i - 1].after }, beat.move, beat.outcome)
   }
   // The pans ring in the order that they hang in.
   claim rung(@beats) == latest(@start, @beats).rack

@@ -128,18 +128,46 @@ pub spec fn is_step(before: Kitchen, outcome: Outcome, after: Kitchen) -> Bool {
   if outcome is :carried(carry) { is_carry(before, carry, after) } else { after == before }
 }
 
+// Whether the move, made in this kitchen, has that outcome. This is README.md's table of steps.
+pub spec fn is_outcome_of(before: Kitchen, move: Move, outcome: Outcome) -> Bool {
+  match outcome {
+    :carried(carry) => before.allows(move) and is_called_for(before, move, carry)
+    :missed(snag) => not before.allows(move) and is_snag_of(before, move, snag)
+    :rested => move == :rest
+  }
+}
+
+// Whether the carry goes from and to the places that the move names.
+spec fn is_called_for(before: Kitchen, move: Move, carry: Carry) -> Bool {
+  is_at_hand = if before.sink is none { carry.from == :hatch } else { carry.from == :sink }
+  match move {
+    :stack(stack) => is_at_hand and carry.to == :stack(stack, before.stacks[Int(stack)].size)
+    :unstack(stack) => carry.to == :sink and carry.from is :stack(from, _) and from == stack
+    :rinse => is_at_hand and carry.to is :rack(_)
+    :rest => false
+  }
+}
+
+// Whether the reason that's given for a miss is true, and is one that would stop this move.
+spec fn is_snag_of(before: Kitchen, move: Move, snag: Snag) -> Bool {
+  match snag {
+    :no_pan =>
+      move is :stack(_) | :rinse and before.sink is none and before.next_pan == before.pan_count
+    :no_such_stack => move is :stack(stack) | :unstack(stack) and Int(stack) >= before.stacks.size
+    :stack_full => move is :stack(stack)
+      and before.stacks.get(Int(stack)) is some(pile)
+      and pile.size == before.layout.height
+    :stack_empty =>
+      move is :unstack(stack) and before.stacks.get(Int(stack)) is some(pile) and pile.is_empty()
+    :sink_full => move is :unstack(_) and before.sink is not none
+  }
+}
+
 // Makes the move if it can be made, and otherwise leaves everything where it is.
 pub fn Kitchen.make(edit self, move: Move) -> Outcome {
   claim is_step(old self, result, self)
   claim (result is :carried(_)) == (old self).allows(move)
-  claim if result is :carried(carry) {
-    match move {
-      :stack(stack) => carry.to == :stack(stack, (old self).stacks[Int(stack)].size)
-      :unstack(stack) => carry.to == :sink and carry.from is :stack(from, _) and from == stack
-      :rinse => carry.to is :rack(_)
-      :rest => false
-    }
-  }
+  claim is_outcome_of(old self, move, result)
 
   match move {
     :stack(stack) => @stack_on(stack)

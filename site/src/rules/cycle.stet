@@ -8,7 +8,7 @@ pub type Cue = step(index: Int) | closing
 
 pub data Beat { cue: Cue, move: Move, outcome: Outcome, after: Kitchen }
 
-pub type Cycle { start: Kitchen, pub readonly beats: List<Beat> }
+pub type Cycle { start: Kitchen, pub readonly routine: List<Move>, pub readonly beats: List<Beat> }
   claim @start.next_pan == 0
   // From one beat to the next at most one pan moves, and nothing was on top of it.
   claim every i, beat in @beats {
@@ -18,10 +18,50 @@ pub type Cycle { start: Kitchen, pub readonly beats: List<Beat> }
   claim every i, beat in @beats {
     is_outcome_of(if i == 0 { @start } else { @beats[i - 1].after }, beat.move, beat.outcome)
   }
+  // Each beat has the cue that's due, and the move that goes with that cue.
+  claim every i, beat in @beats { beat.cue == cue_due(@routine.size, @beats[..i]) }
+  claim every i, beat in @beats {
+    is_move_for(beat.cue, beat.move, @routine, if i == 0 { @start } else { @beats[i - 1].after })
+  }
+  // No beat comes after the one that racks the last pan.
+  claim every i in 1..@beats.size { not @beats[i - 1].after.is_done() }
   // The pans ring in the order that they hang in.
   claim rung(@beats) == latest(@start, @beats).rack
 
 pub spec fn rung(beats: [Beat]) -> [Pan] { beats.filter_map(beat => beat.outcome.ringing()) }
+
+// The steps come in turn. After the last comes the first again, unless that whole lap got no pan
+// out of the hatch or onto the rack. Then it's closing time, for the rest of the cycle.
+spec fn cue_due(step_count: Int, played: [Beat]) -> Cue {
+  if step_count == 0 { return :closing }
+  last = played.last() else return :step(0)
+  :step(index) = last.cue else return :closing
+  if index + 1 < step_count { return :step(index + 1) }
+
+  lap = played[max(played.size - step_count, 0)..]
+  if lap.any(beat => gets_somewhere(beat.outcome)) { :step(0) } else { :closing }
+}
+
+spec fn gets_somewhere(outcome: Outcome) -> Bool {
+  outcome is :carried(carry) and (carry.from == :hatch or carry.to is :rack(_))
+}
+
+spec fn is_move_for(cue: Cue, move: Move, routine: [Move], before: Kitchen) -> Bool {
+  match cue {
+    :step(index) => routine.get(index) == some(move)
+    :closing => is_clearing(before, move)
+  }
+}
+
+// Closing time clears the sink, then the stacks from left to right, and then the hatch.
+spec fn is_clearing(before: Kitchen, move: Move) -> Bool {
+  match move {
+    :rinse => before.sink is not none or every pile in before.stacks { pile.is_empty() }
+    :unstack(stack) => before.allows(move)
+      and every i in 0..Int(stack) { before.stacks[i].is_empty() }
+    :stack(_) | :rest => false
+  }
+}
 
 fn latest(start: Kitchen, beats: [Beat]) -> read Kitchen {
   if beats.is_empty() { start } else { beats[beats.size - 1].after }
@@ -42,23 +82,34 @@ pub fn Cycle.carry_at(self, beat: Int) -> Carry? {
 // Whether the routine left pans for the dishwasher to clear up.
 pub fn Cycle.needs_closing(self) -> Bool { @beats.any(beat => beat.cue == :closing) }
 
+// Said another way, a cycle is nothing but its routine, over and over, until closing time.
+pub proof fn goes_round(cycle: Cycle, beat: Int) {
+  require 0 <= beat < cycle.beats.size and cycle.beats[beat].cue != :closing
+  claim cycle.routine.size > 0 and cycle.beats[beat].cue == :step(beat % cycle.routine.size)
+  claim cycle.beats[beat].move == cycle.routine[beat % cycle.routine.size]
+
+  if beat > 0 { goes_round(cycle, beat - 1) }
+}
+
 // Repeats the routine until every pan is racked. If a whole lap gets no pan out of the hatch or
 // onto the rack, it's closing time, and the dishwasher clears up what's left.
 pub fn wash(layout: Layout, pan_count: PanCount, routine: [Move]) -> Cycle {
   claim terminates
   claim result.end().layout == layout and result.end().pan_count == pan_count
+  claim result.routine == routine
 
   // Whatever the routine, each pan rings exactly once, and nothing else does.
   claim every pan: Pan {
     rung(result.beats).count_of(pan) == Int(0 <= pan < pan_count)
   }
 
-  var cycle = Cycle { start: Kitchen(layout, pan_count), beats: [] }
+  var cycle = Cycle { start: Kitchen(layout, pan_count), routine, beats: [] }
   loop {
+    invariant cycle.is_between_laps()
     decreases cycle.end().work_left()
 
     work_before = cycle.end().work_left()
-    cycle.play_lap(routine)
+    cycle.play_lap()
     if cycle.end().work_left() >= work_before { break }
   }
 
@@ -67,28 +118,55 @@ pub fn wash(layout: Layout, pan_count: PanCount, routine: [Move]) -> Cycle {
   cycle
 }
 
+spec fn Cycle.is_due(self, cue: Cue) -> Bool {
+  @end().is_done() or cue_due(@routine.size, @beats) == cue
+}
+
+spec fn Cycle.is_between_laps(self) -> Bool { @routine.is_empty() or @is_due(:step(0)) }
+
 fn Cycle.play(edit self, cue: Cue, move: Move) {
+  proved require not @end().is_done() and @is_due(cue) and is_move_for(cue, move, @routine, @end())
+
   var after = copy @end()
   outcome = after.make(move)
   @beats.push(Beat { cue, move, outcome, after })
 }
 
-fn Cycle.play_lap(edit self, routine: [Move]) {
+fn Cycle.play_lap(edit self) {
+  proved require @is_between_laps()
   claim @end().layout == old @end().layout and @end().pan_count == old @end().pan_count
+  claim @routine == old @routine
+  claim if @end().work_left() < old @end().work_left() {
+    @is_between_laps()
+  } else {
+    @is_due(:closing)
+  }
 
-  for index, move in routine {
+  spec first = @beats.size
+  spec work_before = @end().work_left()
+  for index in 0..@routine.size {
+    invariant @beats.size == first + index
+    invariant if index > 0 { @beats[@beats.size - 1].cue == :step(index - 1) }
+    invariant if index == 0 { @is_between_laps() }
+    invariant @end().work_left() <= work_before
+    invariant (@end().work_left() < work_before)
+      == @beats[first..].any(beat => gets_somewhere(beat.outcome))
+
     if @end().is_done() { return }
-    @play(:step(index), move)
+    @play(:step(index), @routine[index])
   }
 }
 
 // Empties the sink, then the stacks from left to right, and then the hatch.
 fn Cycle.clear_up(edit self) {
+  proved require @is_due(:closing)
   claim terminates
   claim @end().is_done()
   claim @end().layout == old @end().layout and @end().pan_count == old @end().pan_count
+  claim @routine == old @routine
 
   while not @end().is_done() {
+    invariant @is_due(:closing)
     decreases 2 * (@end().pan_count - @end().rack.size) - Int(@end().sink is not none)
 
     @play(:closing, clearing_move(@end()))
@@ -96,7 +174,7 @@ fn Cycle.clear_up(edit self) {
 }
 
 fn clearing_move(kitchen: Kitchen) -> Move {
-  claim kitchen.is_done() or kitchen.allows(result)
+  claim kitchen.is_done() or (kitchen.allows(result) and is_clearing(kitchen, result))
 
   if kitchen.sink is not none { return :rinse }
   index = kitchen.stacks.find_where(pile => not pile.is_empty()) else return :rinse

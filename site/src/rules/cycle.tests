@@ -44,3 +44,13 @@ test "every pan rings once, and the routine's steps are played in turn" (
     }
   }
 }
+
+test "closing time comes after the first whole lap that gets nowhere, and no sooner" {
+  // The second lap only moves a pan from the sink to a stack and back, so it gets nowhere.
+  cycle = wash(roomy, 2, [:stack(:one), :stack(:one), :unstack(:one)])
+  expect cycle.beats.find_where(beat => beat.cue == :closing) == 6
+
+  // Once the hatch is empty, racking a pan is enough to earn another lap.
+  slow = wash(roomy, 4, [:unstack(:one), :rinse, :stack(:one), :stack(:one), :stack(:one)])
+  expect slow.beats.size == 17 and not slow.needs_closing()
+}

@@ -10,7 +10,12 @@ pub type Routine = List<Move> where it.size <= max_steps
 
 pub data Setup { melody: Melody, layout: Layout, routine: Routine }
 
-pub fn Setup.cycle(self) -> Cycle { wash(@layout, @melody.size, @routine) }
+pub fn Setup.cycle(self) -> Cycle {
+  claim result.routine == @routine
+  claim result.end().layout == @layout and result.end().pan_count == @melody.size
+
+  wash(@layout, @melody.size, @routine)
+}
 
 // The notes in the order that they ring.
 pub fn Setup.tune(self) -> List<Note> {

@@ -1,4 +1,4 @@
-import test_tabs { css, open_tab, wait }
+import test_tabs { becomes_true, css, open_tab, wait }
 import ./helpers { Silent, pans_in }
 import ./rules/notes { spell }
 import ./audio/sounds { Sound }
@@ -70,14 +70,18 @@ test "the tempo sets how fast the pans are racked" {
   expect pans_in(tab, ".rack") == "E"
 }
 
-fn heard() -> List<Sound> { Speaker.play_at.calls.map(call => call.args.sound) }
+// The sounds in the order that they're due, which needn't be the order that they were sent in.
+fn heard() -> List<Sound> {
+  Speaker.play_at.calls.sorted_by(call => call.args.time).map(call => call.args.sound)
+}
+
+fn notes_heard() -> Text { spell(heard().filter_map(sound => sound.note())) }
 
 test "the notes are heard in the rack's order, once in each cycle, with the routine's clatter" {
   tab = open_tab("/")
   tab.click("Play")
   wait(16500ms)
-  expect spell(heard().filter_map(sound => sound.note()))
-    == "E A D G C C′ E′ A D′ G E A D G C C′ E′ A D′ G"
+  expect notes_heard() == "E A D G C C′ E′ A D′ G E A D G C C′ E′ A D′ G"
   expect heard()[..9] == [
     :clank(:one), :thump, :clank(:one), :ring(:e), :splash, :clank(:two), :ring(:a), :splash, :plop,
   ]
@@ -95,6 +99,49 @@ test "the sounds fall exactly on the beat, even when frames are few" {
   expect beats.join(" ") == "0.00 2.00 5.00 7.00 9.00 12.00 14.00 17.00 19.00 21.00 28.00 30.00"
 }
 
+test "slow frames lose no note, even at the fastest tempo" {
+  set_time_limit(120s)
+  tab = open_tab("/")
+  tab.set_frame_rate(each(1, 3, 8))
+  tab.type("Tempo", "{fastest}")
+  tab.click("Play")
+  expect becomes_true(2m, () => heard().count(sound => sound is :ring(_)) >= 20)
+  expect notes_heard() == "E A D G C C′ E′ A D′ G E A D G C C′ E′ A D′ G"
+}
+
+test "slow frames lose no note when the beats are stepped through" {
+  tab = open_tab("/?wash=cdefg-1x1-r")
+  tab.set_frame_rate(1)
+  tab.type("Tempo", "{fastest}")
+  for _ in 0..4 { tab.click("Step forward") }
+  wait(10s)
+  expect notes_heard() == "C D E F" and pans_in(tab, ".rack") == "C D E F"
+}
+
+// The D's sound is timed as its slow beat begins, and the quick beats after it once overtook it.
+test "raising the tempo in the middle of a beat keeps the notes in order" {
+  tab = open_tab("/?wash=cdefgab-1x1-r")
+  tab.type("Tempo", "60")
+  tab.click("Play")
+  wait(1100ms)
+  tab.type("Tempo", "480")
+  wait(1700ms)
+  expect notes_heard() == "C D E F G A B"
+}
+
+test "a hidden tab holds its place, and goes on from there" {
+  tab = open_tab("/?wash=cdefgab-1x1-r")
+  tab.click("Play")
+  wait(750ms)
+  tab.hide()
+  wait(1m)
+  tab.show()
+  wait(30ms)
+  expect notes_heard() == "C D E"
+  wait(1500ms)
+  expect notes_heard() == "C D E F G A B"
+}
+
 test "pausing and playing again neither drops nor repeats a note" {
   tab = open_tab("/")
   pause = each(0ms, 50ms, 1s)
@@ -106,7 +153,7 @@ test "pausing and playing again neither drops nor repeats a note" {
   }
 
   wait(1s)
-  expect spell(heard().filter_map(sound => sound.note())) == pans_in(tab, ".rack")
+  expect notes_heard() == pans_in(tab, ".rack")
   expect tab.count(css(".rack .pan")) >= 4
 }
 

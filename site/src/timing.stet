@@ -2,7 +2,8 @@
 // move.
 
 // A pan is lifted as its beat begins, and is put down, and heard, this far into it.
-pub const landing = 0.7
+pub const landing_percent = 70
+pub const landing = F64(landing_percent) / 100.0
 
 // Between cycles there's a breath while the rack is cleared, which fills out a bar of four.
 pub fn loop_length(beat_count: Int) -> Int { (beat_count + 3).ceil_div(4) * 4 }

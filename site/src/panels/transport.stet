@@ -2,6 +2,7 @@
 import icons { Icon }
 import ../bench
 import ../player
+import ../playhead { fastest, slowest }
 import ../words { narrate }
 import ./parts { IconButton }
 
@@ -33,8 +34,8 @@ pub view Transport() {
       <input
         type="range"
         aria-label="Tempo"
-        min={player.slowest}
-        max={player.fastest}
+        min={slowest}
+        max={fastest}
         step="10"
         value={player.tempo}
         on.input={player.set_tempo(value)}

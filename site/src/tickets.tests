@@ -1,3 +1,4 @@
+import ./rules/plain { every_move, fewest_steps }
 import ./search/goal { Goal }
 import ./search/loops { find_loop }
 
@@ -9,4 +10,11 @@ test "every ticket can be served in its par, and in no fewer steps" {
     expect Setup { ..ticket.blank_setup(), routine }.plays(ticket.tune)
     expect ticket_for(ticket.blank_setup()) == ticket
   }
+}
+
+test "each par is the fewest steps that serve the ticket, of all the routines that can be written" {
+  set_time_limit(120s)
+  ticket = tickets[each(0..tickets.size)]
+  expect fewest_steps(ticket.melody, ticket.layout, every_move, ticket.par).get(ticket.tune)
+    == ticket.par
 }

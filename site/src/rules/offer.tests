@@ -1,4 +1,5 @@
 import ./kitchen { Layout, Move }
+import ./plain { plain_tune }
 
 fn with_routine(routine: List<Move>) -> Setup {
   Setup { melody: [:c, :e, :e, :g], layout: Layout { stack_count: 1, height: 3 }, routine }
@@ -15,4 +16,9 @@ test "a routine that leaves pans for closing time isn't offered, even for the ri
   lazy = with_routine([:stack(:one)])
   expect lazy.tune() == [:e, :e, :c, :g]
   expect Offer.checked(lazy, [:e, :e, :c, :g]) is none
+}
+
+test "a routine is offered for just the tune that it rings in the slow model" (setup: Setup) {
+  expected = plain_tune(setup.melody, setup.layout, setup.routine)
+  expect Offer.checked(setup, setup.tune())?.tune == expected
 }

@@ -1,5 +1,6 @@
 import random
 import ../rules/notes { Note }
+import ../rules/plain { fewest_steps, working_moves }
 
 const one_stack = Layout { stack_count: 1, height: 5 }
 
@@ -68,4 +69,22 @@ test "the offer is never longer than a short loop that's known to work" (
   known = Setup { melody: [:c, :d, :e, :c, :g, :a], layout, routine: begun + [:rinse] }
   if known.cycle().needs_closing() { return }
   expect offer_for(known.melody, layout, known.tune()).setup.routine.size <= known.routine.size
+}
+
+// These lengths are README.md's promise, so they're written out, and not taken from the search.
+test "the offer is the shortest loop, if there's one of up to 11, 8 or 7 steps" {
+  set_time_limit(120s)
+  (stack_count, promised) = each((1, 11), (2, 8), (3, 7))
+  layout = Layout { stack_count, height: each(1, 2, 3, 4, 5) }
+  melody: List<Note> = each(Note.all, [:e, :e, :f, :g, :g, :f, :e, :d, :c])
+  fewest = fewest_steps(melody, layout, working_moves(layout), promised)
+  expect fewest.any((_, steps) => steps == promised)
+
+  // There are hundreds of tunes, so this asks for a few of each length, spread over them all.
+  for steps in 1..=promised {
+    tunes = fewest.keys().filter(tune => fewest[tune] == steps)
+    for i in 0..tunes.size by tunes.size / 3 + 1 {
+      expect offer_for(melody, layout, tunes[i]).setup.routine.size == steps
+    }
+  }
 }

@@ -1,0 +1,78 @@
+// A slow model of the kitchen, written from README.md. It shares no code with the rules or the
+// searches, so that a slip in them can't be in it too.
+import ./kitchen { Layout, Move }
+import ./notes { Note }
+
+// The hatch is kept back to front, so that its next pan is its last.
+data Plain { hatch: List<Note>, piles: List<List<Note>>, sink: Note?, rack: List<Note> }
+
+pub const every_move: List<Move> = [
+  :stack(:one), :stack(:two), :stack(:three), :unstack(:one), :unstack(:two), :unstack(:three),
+  :rinse, :rest,
+]
+
+fn Plain.new(melody: [Note], layout: Layout) -> Plain {
+  piles = List.filled(layout.stack_count, List<Note>())
+  Plain { hatch: melody.reversed(), piles, sink: none, rack: [] }
+}
+
+fn Plain.pick_up(edit self) -> Note? {
+  if @sink is none { @hatch.pop() } else { @sink.take() }
+}
+
+fn Plain.make(edit self, move: Move, height: Int) {
+  match move {
+    :stack(stack) => if Int(stack) < @piles.size and @piles[Int(stack)].size < height {
+      if @pick_up() is some(note) { @piles[Int(stack)].push(note) }
+    }
+    :unstack(stack) => if Int(stack) < @piles.size and @sink is none {
+      @sink = @piles[Int(stack)].pop()
+    }
+    :rinse => if @pick_up() is some(note) { @rack.push(note) }
+    :rest => {}
+  }
+}
+
+// What the routine rings by itself, or none if it's stopped by closing time.
+pub fn plain_tune(melody: [Note], layout: Layout, routine: [Move]) -> List<Note>? {
+  var now = Plain(melody, layout)
+  while now.rack.size < melody.size {
+    before = (now.hatch.size, now.rack.size)
+    for move in routine { now.make(move, layout.height) }
+    if (now.hatch.size, now.rack.size) == before { return none }
+  }
+
+  now.rack
+}
+
+// Tries every routine of up to `max_length` of these moves. It returns each tune that they ring,
+// with the fewest steps that ring it.
+pub fn fewest_steps(melody: [Note], layout: Layout, moves: [Move], max_length: Int) -> Map<List<Note>, Int> {
+  var fewest = Map<List<Note>, Int>()
+  for length in 1..=max_length {
+    var routine = List.filled(length, Move.rest)
+    for number in 0..moves.size.pow(length) {
+      // Each digit of the number is a step.
+      var digits = number
+      for edit step in routine {
+        step = moves[digits % moves.size]
+        digits /= moves.size
+      }
+
+      if plain_tune(melody, layout, routine) is some(tune) and not fewest.has(tune) {
+        fewest[tune] = length
+      }
+    }
+  }
+
+  fewest
+}
+
+// Every move but a rest and those for a stack that isn't there, which can't change a tune.
+pub fn working_moves(layout: Layout) -> List<Move> {
+  every_move.filter(move => match move {
+    :stack(stack) | :unstack(stack) => Int(stack) < layout.stack_count
+    :rinse => true
+    :rest => false
+  })
+}

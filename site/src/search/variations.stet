@@ -9,6 +9,11 @@ const max_variations = 24
 
 // Each tune comes with its shortest routine, and of those, the one that's over soonest.
 pub fn variations_of(melody: Melody, layout: Layout) -> List<Offer> {
+  // Picking a variation changes nothing but the routine.
+  claim every offer in result {
+    offer.setup.melody == melody and offer.setup.layout == layout
+  }
+
   var found = List<Offer>(), heard = Set<List<Note>>()
   heard.add(melody)
 
@@ -26,6 +31,10 @@ pub fn variations_of(melody: Melody, layout: Layout) -> List<Offer> {
 }
 
 fn briskest_first(melody: Melody, layout: Layout, routines: [List<Move>]) -> List<Offer> {
+  claim every offer in result {
+    offer.setup.melody == melody and offer.setup.layout == layout
+  }
+
   var timed = List<(Int, Offer)>()
   for routine in routines {
     if not could_reorder(routine) { continue }

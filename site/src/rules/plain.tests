@@ -47,7 +47,12 @@ pub fn plain_tune(melody: [Note], layout: Layout, routine: [Move]) -> List<Note>
 
 // Tries every routine of up to `max_length` of these moves. It returns each tune that they ring,
 // with the fewest steps that ring it.
-pub fn fewest_steps(melody: [Note], layout: Layout, moves: [Move], max_length: Int) -> Map<List<Note>, Int> {
+pub fn fewest_steps(
+  melody: [Note],
+  layout: Layout,
+  moves: [Move],
+  max_length: Int,
+) -> Map<List<Note>, Int> {
   var fewest = Map<List<Note>, Int>()
   for length in 1..=max_length {
     var routine = List.filled(length, Move.rest)

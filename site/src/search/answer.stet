@@ -11,7 +11,9 @@ pub type Answer = offered(Offer) | impossible(notes_rung: Int, with_more_room: O
 
 pub fn answer(goal: Goal) -> Answer {
   claim if result is :offered(offer) { is_for(offer, goal) and offer.setup.layout == goal.layout }
-  claim if result is :impossible(_, some(offer)) { is_for(offer, goal) }
+  claim if result is :impossible(_, some(offer)) {
+    is_for(offer, goal) and is_larger(offer.setup.layout, goal.layout)
+  }
 
   match find_route(goal) {
     :found(route) => :offered(best_offer(goal, route))
@@ -21,6 +23,10 @@ pub fn answer(goal: Goal) -> Answer {
 
 spec fn is_for(offer: Offer, goal: Goal) -> Bool {
   offer.setup.melody == goal.melody and offer.tune == goal.tune
+}
+
+spec fn is_larger(layout: Layout, than: Layout) -> Bool {
+  layout != than and layout.stack_count >= than.stack_count and layout.height >= than.height
 }
 
 // Prefers a short loop to the route, which takes just one lap.
@@ -45,7 +51,9 @@ fn repeated_part(route: [Move]) -> [Move] {
 }
 
 fn with_more_room(goal: Goal) -> Offer? {
-  claim if result is some(offer) { is_for(offer, goal) }
+  claim if result is some(offer) {
+    is_for(offer, goal) and is_larger(offer.setup.layout, goal.layout)
+  }
 
   for layout in larger_layouts(goal.layout) {
     roomier = Goal { melody: copy goal.melody, layout, tune: copy goal.tune }
@@ -57,6 +65,8 @@ fn with_more_room(goal: Goal) -> Offer? {
 
 // The layouts that are at least as large both ways, with the fewest places for pans first.
 fn larger_layouts(layout: Layout) -> List<Layout> {
+  claim every other in result { is_larger(other, layout) }
+
   var layouts = List<Layout>()
   for stack_count in layout.stack_count..=max_stacks {
     for height in layout.height..=max_height { layouts.push(Layout { stack_count, height }) }

@@ -60,6 +60,25 @@ test "any order of ten pans gets a routine, on these stacks or on larger ones" {
   expect offer.setup.tune() == tune and not offer.setup.cycle().needs_closing()
 }
 
+test "an impossible tune says where it sticks, and is offered no more room than it needs" {
+  set_time_limit(120s)
+  layout = Layout { stack_count: each(1, 2), height: each(1, 2, 3) }
+  var tune = copy Note.all, rng = random.new(each(0..4))
+  rng.shuffle(edit tune)
+  goal = Goal { melody: Note.all, layout, tune }
+  :dead_end(stuck) = find_route(goal) else return
+  :impossible(notes_rung, some(offer)) = answer(goal) else panic("no larger stacks were offered")
+  expect notes_rung == stuck
+
+  offered = offer.setup.layout
+  for stack_count in layout.stack_count..=3 {
+    for height in layout.height..=5 {
+      if stack_count * height >= offered.stack_count * offered.height { continue }
+      expect find_route(Goal { ..goal, layout: Layout { stack_count, height } }) is :dead_end(_)
+    }
+  }
+}
+
 type ShortRoutine = List<Move> where it.size <= 6
 
 test "the offer is never longer than a short loop that's known to work" (

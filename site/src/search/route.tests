@@ -1,5 +1,6 @@
 import random
 import ../rules/kitchen { Height, Layout, StackCount }
+import ../rules/notes { Melody }
 import ../rules/setup { Setup }
 
 fn orders(notes: [Note]) -> List<List<Note>> {
@@ -92,4 +93,83 @@ test "a route for ten pans fits in a routine, and rings its tune" (
   var tune = copy Note.all, rng = random.new(seed)
   rng.shuffle(edit tune)
   _ = is_reachable(Goal { melody: Note.all, layout: Layout { stack_count, height }, tune })
+}
+
+// How many of the tune's first notes the slow model can ring.
+fn plain_reach(goal: Goal) -> Int {
+  piles = List.filled(goal.layout.stack_count, List<Note>())
+  var pending: List<Plain> = [Plain { hatch: goal.melody, piles, rack: [] }]
+  var seen = Set<Plain>(), reach = 0
+  while pending.pop() is some(now) {
+    if now.rack != goal.tune[..now.rack.size] or not seen.add(now) { continue }
+    reach = max(reach, now.rack.size)
+    pending.append(plain_successors(now, goal.layout.height))
+  }
+
+  reach
+}
+
+// A route shows that it's right by being played. A dead end has to be the slow model's too.
+fn check_search(goal: Goal) {
+  match find_route(goal) {
+    :found(routine) =>
+      expect Setup { melody: goal.melody, layout: goal.layout, routine }.plays(goal.tune)
+    :dead_end(notes_rung) => expect notes_rung == plain_reach(goal) and notes_rung < goal.tune.size
+  }
+}
+
+fn every_layout() -> Layout {
+  Layout { stack_count: each(1, 2, 3), height: each(1, 2, 3, 4, 5) }
+}
+
+test "every order of seven pans gets a route, or sticks where the slow model does" {
+  set_time_limit(120s)
+  melody: List<Note> = each([:c, :d, :e, :f, :g, :a, :b], [:c, :high_c, :c, :e, :high_c, :g, :c])
+  layout = every_layout()
+  for tune in Set.of(orders(melody)) { check_search(Goal { melody, layout, tune }) }
+}
+
+test "shuffles of ten pans get a route, or stick where the slow model does" {
+  set_time_limit(120s)
+  melody: List<Note> = each(Note.all, [:e, :e, :f, :g, :g, :f, :e, :d, :c, :c])
+  layout = every_layout()
+  var tune = copy melody, rng = random.new(1)
+  for _ in 0..200 {
+    rng.shuffle(edit tune)
+    check_search(Goal { melody, layout, tune })
+  }
+}
+
+// Nine pans have to be stacked first, so the largest layouts are as crowded as they can be.
+test "tunes that begin with the tenth pan get a route, or stick where the slow model does" {
+  set_time_limit(120s)
+  layout = every_layout()
+  var rest: List<Note> = Note.all[..9], rng = random.new(2)
+  for _ in 0..20 {
+    rng.shuffle(edit rest)
+    check_search(Goal { melody: Note.all, layout, tune: [Note.high_e] + rest })
+  }
+}
+
+test "any melody's shuffle gets a route, or sticks where the slow model does" (
+  melody: Melody,
+  layout: Layout,
+  seed: u32,
+) {
+  set_time_limit(120s)
+  var tune: List<Note> = copy melody, rng = random.new(seed)
+  rng.shuffle(edit tune)
+  check_search(Goal { melody, layout, tune })
+}
+
+// Few shuffles get far on one stack, so these are the tunes that can be made, or very nearly.
+test "one stack of five makes its 16,016 tunes of ten pans, and one of four sticks where it should" {
+  set_time_limit(120s)
+  tall = Layout { stack_count: 1, height: 5 }
+  possible = plain_tunes(Note.all, tall)
+  expect possible.size == 16_016  // As many as the Dyck paths of 20 steps that rise at most 6.
+  for tune in possible {
+    expect is_reachable(Goal { melody: Note.all, layout: tall, tune })
+    check_search(Goal { melody: Note.all, layout: Layout { ..tall, height: 4 }, tune })
+  }
 }

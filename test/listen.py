@@ -1,0 +1,96 @@
+#!/usr/bin/env python3
+"""Listens to the built page through its real speaker. The page tests use a stand-in for that."""
+import cmath
+import sys
+import unittest
+
+sys.dont_write_bytecode = True
+from speaker.recorder import record
+
+RATE = 44100
+
+# From a printed table.
+PITCHES = {
+    "C": 261.6, "D": 293.7, "E": 329.6, "F": 349.2, "G": 392.0,
+    "A": 440.0, "B": 493.9, "C′": 523.3, "D′": 587.3, "E′": 659.3,
+}
+
+
+def listen(address, steps, **options):
+    """Both channels together."""
+    return [(left + right) / 2 for left, right in zip(*record(address, steps, **options))]
+
+
+def part(samples, start, seconds):
+    return samples[max(round(start * RATE), 0) : round((start + seconds) * RATE)]
+
+
+def peak(samples):
+    return max(map(abs, samples), default=0.0)
+
+
+def strength(samples, pitch):
+    turn = 2j * cmath.pi * pitch / RATE
+    total = sum(sample * cmath.exp(turn * i) for i, sample in enumerate(samples))
+    return 2 * abs(total) / max(len(samples), 1)
+
+
+def note_struck(samples, time):
+    """The note that begins at this time, or a dash. Earlier notes may still be dying away."""
+    before, after = part(samples, time - 0.15, 0.14), part(samples, time + 0.02, 0.14)
+    rises = {note: strength(after, hz) - strength(before, hz) for note, hz in PITCHES.items()}
+    note = max(rises, key=rises.get)
+    return note if rises[note] > 0.05 else "-"
+
+
+def attacks(samples):
+    """The times at which a sound breaks out of near silence."""
+    levels = [peak(samples[i : i + RATE // 200]) for i in range(0, len(samples), RATE // 200)]
+    times = []
+    for i, level in enumerate(levels):
+        time = i * (RATE // 200) / RATE
+        is_new = not times or time > times[-1] + 0.2
+        if is_new and level > 0.01 and level > 3 * max(levels[max(i - 10, 0) : i], default=0.0):
+            times.append(time)
+    return times
+
+
+class Speaker(unittest.TestCase):
+    def test_a_pan_that_is_tuned_rings_its_note_at_once(self):
+        steps = [step for note in PITCHES for step in [("click", f"Pan 1: {note}"), ("wait", 1)]]
+        samples = listen("/?wash=E-1x1-r", steps)
+        self.assertEqual([note_struck(samples, second) for second in range(10)], list(PITCHES))
+
+    def test_the_opening_tune_rings_on_its_beats_twice_through(self):
+        samples = listen("/", [("click", "Play"), ("wait", 17)])
+
+        # The cycle starts with the first frame. A beat lasts 0.3 s, and lands 0.7 of the way in.
+        heard = [note_struck(samples, 0.04 + (beat + 0.7) * 0.3) for beat in range(56)]
+        cycle = "- - E - A - - D - G - C - - C′ - E′ - - A - D′ - G - - - -"
+        self.assertEqual(" ".join(heard), f"{cycle} {cycle}")
+
+    def test_the_clatter_keeps_time_between_frames(self):
+        # A rest with the lap's thump, a stack, a miss, a rest, an unstack and a rinse.
+        steps = [("slide", "Tempo", 60), ("click", "Play"), ("wait", 6)]
+        samples = listen("/?wash=g-1x1-z11zar", steps, frame_rate=13)
+        expected = [1 / 13 + beat + 0.7 for beat in [0, 1, 2, 4, 5]]
+        times = attacks(samples)
+        self.assertEqual(len(times), len(expected), times)
+        for time, due in zip(times, expected):
+            self.assertAlmostEqual(time, due, delta=0.015)
+        self.assertEqual(" ".join(note_struck(samples, time) for time in expected), "- - - - G")
+
+    def test_a_single_step_is_heard_without_play_being_pressed(self):
+        for address, button in [("/?wash=a-1x1-r", "Step forward"), ("/?wash=a-1x1-", "Add Rinse")]:
+            samples = listen(address, [("click", button), ("wait", 1)])
+            self.assertEqual(note_struck(samples, 0.04 + 0.7 * 0.3), "A", button)
+
+    def test_the_busiest_tune_is_loud_in_both_ears_and_does_not_clip(self):
+        steps = [("slide", "Tempo", 480), ("click", "Play"), ("wait", 4)]
+        for channel in record("/?wash=cccccccccc-1x1-r", steps):
+            self.assertGreater(peak(channel), 0.3)
+            self.assertLess(peak(channel), 1.0)
+
+
+if __name__ == "__main__":
+    unittest.main()

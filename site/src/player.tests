@@ -161,8 +161,9 @@ test "a muted page plays nothing" {
   tab = open_tab("/")
   tab.click("Mute")
   tab.click("Play")
+  tab.click("Pan 1: F")
   wait(2s)
-  expect heard().is_empty()
+  expect heard().is_empty() and Speaker.play_now.calls.is_empty()
   tab.click("Unmute")
   wait(1s)
   expect not heard().is_empty()

@@ -7,15 +7,18 @@ test "a beat that's under way keeps its length when the tempo changes" {
   expect playhead.position().to_fixed(2) == "1.20"
 }
 
-data Frame { gap: Duration, tempo: Tempo }
+data Frame { gap_ms: Int, tempo: Tempo } where 1 <= gap_ms <= 5000
 
-test "whatever the frames and the tempo, the beats are heard in turn" (frames: List<Frame>) {
+test "whatever the frames and the tempo, the beats are heard in turn, and on time" (
+  frames: List<Frame>,
+) {
   // One beat and its breath make a loop of four, so that a few frames are enough to go round.
   var playhead = Playhead.after(0), now = 0s, heard = List<(Duration, Int)>()
   for frame in frames + frames + frames {
-    gap = frame.gap.abs().clamp(1ms, 1h)
+    gap = Duration.from_ms(frame.gap_ms)
     now += gap
     if playhead.advance(gap, frame.tempo, 1, none) is some(onset) {
+      expect onset.lands_in > -15ms
       heard.push((now + max(onset.lands_in, 0s), onset.beat))
     }
   }

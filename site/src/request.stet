@@ -38,6 +38,11 @@ pub live search: Search = if @wanted is none {
   :running
 }
 
+// An offer is proved to ring its own tune. That has to be the one that's asked for just now.
+tested claim if @search is :answered(:offered(offer) | :impossible(_, some(offer))) {
+  offer.tune == @tune and offer.setup.melody == @melody
+}
+
 task look_for_routine {
   restart on @wanted
 

@@ -88,3 +88,15 @@ test "an offer is never left standing for other stacks, another tune or another 
   wait(1s)
   expect requested(tab) == "" and tab.count(css(".reply button")) == 0
 }
+
+test "going straight to another tune withdraws the offer until that tune's is found" {
+  tab = open_bugle_call()
+  tab.click("Backwards")
+  wait(1s)
+  expect tab.is_visible("Play this routine")
+  tab.click("Rising")
+  expect tab.is_visible("Looking for a routine…") and not tab.is_visible("Play this routine")
+  wait(1s)
+  tab.click("Play this routine")
+  expect promised_tune(tab) == "C E G G C′ E′"
+}

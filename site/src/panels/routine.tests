@@ -82,3 +82,17 @@ test "a change while it plays begins a fresh cycle, and goes on playing" {
   wait(950ms)
   expect pans_in(tab, ".rack") == "C D E"
 }
+
+test "undoing or redoing while it plays begins a fresh cycle too" {
+  tab = open_tab("/?wash=cdefg-1x1-r")
+  tab.click("Play")
+  tab.click("Add Rest")
+  wait(1300ms)
+  expect pans_in(tab, ".rack") == "C D"
+  tab.click("Undo")
+  expect pans_in(tab, ".rack") == ""
+  wait(1s)
+  expect pans_in(tab, ".rack") == "C D E"
+  tab.click("Redo")
+  expect pans_in(tab, ".rack") == ""
+}

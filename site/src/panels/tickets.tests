@@ -69,3 +69,17 @@ test "taking the same ticket twice keeps the routine, and taking another can be 
   tab.click("Undo")
   expect steps(tab) == "Stack 1, Rinse" and tab.texts(css("h3")) == ["Ode to Joy"]
 }
+
+test "two tabs that serve tickets at once keep each other's best scores" {
+  (first, second) = (open_tickets(), open_tickets())
+  first.click("Ticket 1")
+  second.click("Ticket 2")
+  write_routine(first, swap)
+  write_routine(second, swap)
+  second.click("Ticket 1, starred")
+  write_routine(second, "Rest, {swap}")
+  wait(1s)
+  for tab in [first, second] {
+    expect tab.is_visible("Ticket 1, starred") and tab.is_visible("Ticket 2, starred")
+  }
+}

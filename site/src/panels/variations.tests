@@ -36,3 +36,15 @@ test "the gallery follows the melody, down to one with no variations" {
   wait(1s)
   expect tab.is_visible("These pans only ring one way. Give the melody some different notes.")
 }
+
+test "the gallery follows the stacks" {
+  tab = open_tab("/?wash=cde-2x1-r")
+  tab.click("Variations")
+  wait(1s)
+  expect tab.count(css(".variation")) == 5 and tab.is_visible("Play E C D")
+
+  // One stack of one pan can't hold two back, so the E can no longer come first.
+  tab.click("Remove a stack")
+  wait(1s)
+  expect tab.count(css(".variation")) == 3 and not tab.is_visible("Play E C D")
+}

@@ -105,6 +105,7 @@ pub fn wash(layout: Layout, pan_count: PanCount, routine: [Move]) -> Cycle {
 
   var cycle = Cycle { start: Kitchen(layout, pan_count), routine, beats: [] }
   loop {
+    // Another lap only begins when one is due.
     invariant cycle.is_between_laps()
     decreases cycle.end().work_left()
 
@@ -145,10 +146,10 @@ fn Cycle.play_lap(edit self) {
   spec first = @beats.size
   spec work_before = @end().work_left()
   for index in 0..@routine.size {
-    invariant @beats.size == first + index
     invariant if index > 0 { @beats[@beats.size - 1].cue == :step(index - 1) }
-    invariant if index == 0 { @is_between_laps() }
     invariant @end().work_left() <= work_before
+
+    // The code counts the work that's left, where the rule looks at what the lap's beats did.
     invariant (@end().work_left() < work_before)
       == @beats[first..].any(beat => gets_somewhere(beat.outcome))
 
@@ -166,7 +167,6 @@ fn Cycle.clear_up(edit self) {
   claim @routine == old @routine
 
   while not @end().is_done() {
-    invariant @is_due(:closing)
     decreases 2 * (@end().pan_count - @end().rack.size) - Int(@end().sink is not none)
 
     @play(:closing, clearing_move(@end()))

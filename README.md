@@ -7,10 +7,11 @@ reversed. The page makes every sound itself.
 
 It's written in Stet, whose pages are experimental. It has only been tried in Chromium.
 
-    stet run --watch    # serves it at http://127.0.0.1:8080 (needs Node 22.15 or later)
-    stet test           # runs the tests, some of them in Chromium
-    stet prove          # proves the claims
-    stet release        # writes the site to site/dist
+    stet run --watch      # serves it at http://127.0.0.1:8080 (needs Node 22.15 or later)
+    stet test             # runs the tests, some of them in Chromium
+    stet test --scripts   # also listens to the built page (needs Python 3.10 or later)
+    stet prove            # proves the claims
+    stet release          # writes the site to site/dist
 
 ## Using it
 
@@ -43,7 +44,9 @@ has up to 120 steps and repeats until every pan is racked.
   is the shortest loop if there's one of up to 11, 8 or 7 steps, for one, two or three stacks. A
   longer offer may not be the shortest.
 - A change while it plays starts the cycle again. While it's paused, a new step is acted out.
-- Playing is held while the tab is hidden.
+- Playing is held while the tab is hidden. Below ten frames a second, the music slows down.
+- A beat's sounds are timed as it begins. So a new tempo starts with the next beat, and a beat that
+  has begun is still heard after muting, a change or a jump.
 
 ## The rules, and how they're kept
 
@@ -54,31 +57,51 @@ has up to 120 steps and repeats until every pan is racked.
 - **Only a stack's top pan can move.** On a beat at most one pan moves, from the front of the hatch,
   the sink or the top of a stack. A move that has a pan to take and room to put it is never refused.
 - **Stacks never exceed their height.**
-- **An offered routine rings exactly the requested notes, in order,** without closing time. The
-  searches aren't proved. This rule is checked on every call, by washing the routine through, and
-  what's proved is that nothing can become an offer without passing that check.
+- **A cycle follows its routine.** The steps come in turn, round and round, and it ends with the beat
+  that racks the last pan. Each step does what the table above says, or else misses for a reason
+  that's true.
+- **Closing time** comes just when a whole lap has got no pan out of the hatch or onto the rack, or
+  at once if there's no routine. It clears the sink, the stacks from left to right, and the hatch.
+- **An offered routine rings exactly the requested notes, in order,** by its own steps and without
+  closing time. The searches aren't proved. This rule is checked on every call, by washing the
+  routine through, and what's proved is that nothing can become an offer without passing that check.
+- An offer is for the melody and tune that the search was given, on the same stacks or, if it says
+  that those won't do, on larger ones. A variation keeps the melody and stacks that it was given.
 - A beat's sounds include a note just when a pan reaches the rack, and it's that pan's note.
+
+**Proved,** for every frame rate and tempo:
+
+- **Playing skips no beat, repeats none and swaps none,** unless you jump to another place. Each
+  beat is timed to sound within its own span, and is never as much as 15 ms overdue when it's sent.
+  This is proved of the playhead. Giving it the frames, passing its beats to the speaker and drawing
+  its position are only tested.
 
 **Only tested:**
 
-- That a cycle follows the routine's steps in turn, and when and how closing time clears up.
-- That the search finds a routine whenever there is one, and so that "can't be done" is true. It's
-  compared with a slow model on five pans, and with the Catalan numbers for one stack.
-- That loops are the shortest, and that each ticket's par is the least possible.
+- That "can't be done" is true, and the note that it sticks at. Both are compared with a slow model
+  on all 15 sizes of stacks, for every order of two melodies of seven pans, and for thousands of
+  orders of ten. One stack is also compared with the known counts of its tunes.
+- That the larger stacks on offer are the smallest that will do, and that a routine that's found
+  fits in 120 steps. If one didn't, the search would panic and offer nothing.
+- That an offer is the shortest loop, up to 11, 8 or 7 steps. A second slow model tries every routine
+  of those lengths, on two melodies and all 15 sizes, and some tunes of each length are requested.
+  It also checks the variations' routines, and every routine up to each ticket's par.
 - That the page asks the search about the tune that it shows, and withdraws an offer that's stale.
-- The picture, the chart, the controls, links and scores.
-- The sounds' timing and pitch, and the WAV file. These were measured, and nobody has listened to
-  them yet.
+- That the real speaker sounds each note, at its pitch and on its beat, with the clatter and without
+  clipping. test/listen.py renders the built page's Web Audio in Chromium, on a clock of its own. So
+  it doesn't try a sound card, or an audio clock that drifts, and nobody has listened by ear yet.
+- The picture, the chart, the controls, links, scores and the WAV file.
 
 ## The code
 
-It's all in site/src.
+It's all in site/src, apart from the script in test/ that listens to the built page.
 
 | | |
 |-|-|
 | rules/ | The kitchen, a cycle and an offer, with their claims |
 | search/ | The searches for routines and variations, which run in a worker |
 | audio/ | The synthesizer, the speaker and the WAV file |
+| playhead | The place in the cycle, and how a frame moves it on, with its claims |
 | bench, player, request, scores, sharing | The page's state |
 | scene/, panels/, app | The picture and the controls |
 

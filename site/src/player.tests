@@ -118,6 +118,17 @@ test "slow frames lose no note when the beats are stepped through" {
   expect notes_heard() == "C D E F" and pans_in(tab, ".rack") == "C D E F"
 }
 
+test "stepping faster than the beat racks the last pan before the next cycle begins" {
+  tab = open_tab("/?wash=cde-1x1-r")
+  for _ in 0..4 {
+    tab.click("Step forward")
+    wait(120ms)
+  }
+
+  wait(5s)
+  expect notes_heard() == "C D E" and pans_in(tab, ".rack") == "C D E"
+}
+
 // The D's sound is timed as its slow beat begins, and the quick beats after it once overtook it.
 test "raising the tempo in the middle of a beat keeps the notes in order" {
   tab = open_tab("/?wash=cdefgab-1x1-r")

@@ -129,6 +129,31 @@ test "stepping faster than the beat racks the last pan before the next cycle beg
   expect notes_heard() == "C D E" and pans_in(tab, ".rack") == "C D E"
 }
 
+type Onward = play_or_pause | step | fastest_tempo | slowest_tempo
+data Press<T> { control: T, pause_ms: Int } where 0 <= pause_ms <= 400
+type Presses<T> = List<Press<T>> where it.size <= 16
+
+test "however it's played, paused and stepped on, the tune is heard whole, round and round" (
+  presses: Presses<Onward>,
+) {
+  set_time_limit(120s)
+  tab = open_tab("/?wash=cd-1x1-r")
+  tab.set_frame_rate(20)
+  for press in presses {
+    match press.control {
+      :play_or_pause => tab.press("p")
+      :step => tab.press(".")
+      :fastest_tempo => tab.type("Tempo", "{fastest}")
+      :slowest_tempo => tab.type("Tempo", "{slowest}")
+    }
+
+    wait(Duration.from_ms(press.pause_ms))
+  }
+
+  wait(2s)
+  expect "C D ".repeat(50).starts_with(notes_heard())
+}
+
 // The D's sound is timed as its slow beat begins, and the quick beats after it once overtook it.
 test "raising the tempo in the middle of a beat keeps the notes in order" {
   tab = open_tab("/?wash=cdefgab-1x1-r")

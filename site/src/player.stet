@@ -43,11 +43,14 @@ pub fn play_or_pause() {
   }
 }
 
-// Plays one more beat. After the last, it begins the next cycle.
+// Plays one more beat. The next cycle only begins once the last beat is over, so presses that have
+// run ahead of the dishwasher stop there.
 pub fn step_forward() {
+  if @position >= F64(@beat_count) { return play_beat(0) }
+
   Speaker.wake()
   from = if @motion is :going_to(beat) { beat } else { beat_at(@position) }
-  if from < @beat_count { @motion = :going_to(from + 1) } else { play_beat(0) }
+  @motion = :going_to(min(from + 1, @beat_count))
 }
 
 pub fn step_back() {

@@ -85,6 +85,11 @@ class Speaker(unittest.TestCase):
             samples = listen(address, [("click", button), ("wait", 1)])
             self.assertEqual(note_struck(samples, 0.04 + 0.7 * 0.3), "A", button)
 
+    def test_a_pan_in_the_air_is_not_heard_after_muting_or_stepping_back(self):
+        for button in ["Mute", "Step back"]:
+            steps = [("slide", "Tempo", 60), ("click", "Play"), ("wait", 0.4), ("click", button)]
+            self.assertEqual(peak(listen("/?wash=a-1x1-r", steps + [("wait", 0.6)])), 0.0, button)
+
     def test_the_busiest_tune_is_loud_in_both_ears_and_does_not_clip(self):
         steps = [("slide", "Tempo", 480), ("click", "Play"), ("wait", 4)]
         for channel in record("/?wash=cccccccccc-1x1-r", steps):

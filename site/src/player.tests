@@ -154,6 +154,50 @@ test "however it's played, paused and stepped on, the tune is heard whole, round
   expect "C D ".repeat(50).starts_with(notes_heard())
 }
 
+table Control  | label: Str {
+  step_forward | "Step forward"
+  step_back    | "Step back"
+  start        | "Back to the start"
+  more_stacks  | "Add a stack"
+  fewer_stacks | "Remove a stack"
+  undo         | "Undo"
+  redo         | "Redo"
+  offer        | "Play this routine"
+  mute         | "Mute"
+  unmute       | "Unmute"
+  pause        | "Pause"
+  play         | "Play"
+}
+
+test "whatever interrupts it, the notes that are heard are the pans that are seen to be racked" (
+  presses: Presses<Control>,
+) {
+  set_time_limit(120s)
+  tab = open_tab("/?wash=cde-1x2-r")
+  tab.set_frame_rate(20)
+  tab.click("Backwards")
+  tab.click("Play")
+
+  // A pan is silent if the page was muted at any time while it was in the air.
+  var racked = List<Text>(), is_silenced = false
+  for press in presses + [Press { control: Control.step_back, pause_ms: 400 }] {
+    for _ in 0..=press.pause_ms / 50 {
+      is_in_the_air = tab.count(css(".in-the-air .pan")) > 0
+      is_silenced = tab.is_visible("Unmute") or (is_silenced and is_in_the_air)
+      hook = tab.count(css(".rack .pan"))
+      wait(50ms)
+      if tab.texts(css(".rack .pan")).get(hook) is some(pan) and not is_silenced {
+        racked.push(pan)
+      }
+    }
+
+    label = press.control.label
+    if tab.is_visible(label) and tab.is_enabled(label) { tab.click(label) }
+  }
+
+  expect notes_heard() == racked.join(" ")
+}
+
 // The D's sound is timed as its slow beat begins, and the quick beats after it once overtook it.
 test "raising the tempo in the middle of a beat keeps the notes in order" {
   tab = open_tab("/?wash=cdefgab-1x1-r")

@@ -45,8 +45,8 @@ has up to 120 steps and repeats until every pan is racked.
   longer offer may not be the shortest.
 - A change while it plays starts the cycle again. While it's paused, a new step is acted out.
 - Playing is held while the tab is hidden. Below ten frames a second, the music slows down.
-- A beat's sounds are timed as it begins. So a new tempo starts with the next beat, and a beat that
-  has begun is still heard after muting, a change or a jump.
+- A beat's sounds are timed as it begins. So a new tempo, or unmuting, starts with the next beat.
+  Muting, a change or a jump silences the pan that's in the air, and one that has rung dies away.
 
 ## The rules, and how they're kept
 

@@ -25,9 +25,14 @@ pub live can_undo = @history.can_undo()
 pub live can_redo = @history.can_redo()
 pub live is_routine_full = @current.routine.size == max_steps
 
-// Every change comes through here. It makes a different cycle, which is played from its start.
-pub fn load(setup: Setup) {
+// Every change comes through here.
+fn change_to(setup: Setup) {
   if setup != @current { @history.record(replace(edit @current, setup)) }
+}
+
+// A change makes a different cycle, which is played from its start.
+pub fn load(setup: Setup) {
+  change_to(setup)
   player.go_to(0)
 }
 
@@ -47,12 +52,11 @@ pub fn redo() {
 // Unless the cycle is playing, the dishwasher acts out the new step.
 pub fn add_step(move: Move) {
   routine = Routine.of(@current.routine + [move]) else return
-  set_routine(routine)
-  act_out(routine.size - 1)
+  change_to(Setup { ..@current, routine })
+  if player.is_looping { player.go_to(0) } else { act_out(routine.size - 1) }
 }
 
 fn act_out(step: Int) {
-  if player.is_looping { return }
   if @washed.beats.get(step)?.cue == some(:step(step)) {
     player.play_beat(step)
   } else {

@@ -26,4 +26,6 @@ pub Silent is Speaker {
   fn play_now(self, _sound: Sound) {}
 
   fn play_at(self, _sound: Sound, _time: F64) {}
+
+  fn call_off_after(self, _time: F64) {}
 }

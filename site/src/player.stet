@@ -12,6 +12,9 @@ type Motion = stopped | looping | going_to(beat: Int)
 var motion = Motion.stopped
 var place = Playhead.after(0)
 
+// When the place last moved on, by the frame clock. A sound for any later time is still in the air.
+var moved_at = 0.0
+
 pub var tempo: Tempo = 200
 pub var is_muted = false
 
@@ -25,7 +28,10 @@ live beat_count = bench.washed.beats.size
 
 pub fn set_tempo(tempo: Int) { @tempo = tempo.clamp(slowest, fastest) }
 
-pub fn toggle_mute() { @is_muted = not @is_muted }
+pub fn toggle_mute() {
+  @is_muted = not @is_muted
+  if @is_muted { Speaker.call_off_after(@moved_at) }
+}
 
 // Rings one pan, for someone who's choosing a note.
 pub fn ring(note: Note) {
@@ -60,7 +66,11 @@ pub fn step_back() {
 
 // Jumps to where this many beats have been played, and goes on from there if it was looping.
 pub fn go_to(beat: Int) {
-  @place = Playhead.after(beat.clamp(0, @beat_count))
+  destination = Playhead.after(beat.clamp(0, @beat_count))
+
+  // A pan that's in the air only lands if the jump is to the end of its own beat.
+  if destination.begun != @place.begun { Speaker.call_off_after(@moved_at) }
+  @place = destination
   if not @is_looping { @motion = :stopped }
 }
 
@@ -74,11 +84,11 @@ pub fn play_beat(beat: Int) {
 task keep_time {
   run while @motion != :stopped
 
-  var last_frame = await Window.next_frame()
+  @moved_at = await Window.next_frame()
   loop {
     now = await Window.next_frame()
-    gap = Duration.from_float_seconds((now - last_frame) / 1000.0) else panic("a frame has no time")
-    last_frame = now
+    gap = Duration.from_float_seconds((now - @moved_at) / 1000.0) else panic("a frame has no time")
+    @moved_at = now
 
     stop = if @motion is :going_to(beat) { some(beat) } else { none }
     if @place.advance(gap, @tempo, @beat_count, stop) is some(onset) { send_sounds(onset, now) }

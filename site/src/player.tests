@@ -1,4 +1,4 @@
-import test_tabs { becomes_true, css, open_tab, wait }
+import test_tabs { becomes_true, css, open_tab, role, wait }
 import ./helpers { Silent, pans_in }
 import ./rules/notes { spell }
 import ./audio/sounds { Sound }
@@ -70,9 +70,15 @@ test "the tempo sets how fast the pans are racked" {
   expect pans_in(tab, ".rack") == "E"
 }
 
-// The sounds in the order that they're due, which needn't be the order that they were sent in.
+// The sounds that weren't called off, in the order that they're due. That needn't be the order that
+// they were sent in.
 fn heard() -> List<Sound> {
-  Speaker.play_at.calls.sorted_by(call => call.args.time).map(call => call.args.sound)
+  call_offs = Speaker.call_off_after.calls
+  kept = Speaker.play_at.calls.filter(sent => {
+    not call_offs.any(off => off.start_index > sent.start_index and sent.args.time > off.args.time)
+  })
+
+  kept.sorted_by(call => call.args.time).map(call => call.args.sound)
 }
 
 fn notes_heard() -> Text { spell(heard().filter_map(sound => sound.note())) }
@@ -191,11 +197,22 @@ test "whatever interrupts it, the notes that are heard are the pans that are see
       }
     }
 
-    label = press.control.label
-    if tab.is_visible(label) and tab.is_enabled(label) { tab.click(label) }
+    button = role(:button, press.control.label)
+    if tab.is_visible(button) and tab.is_enabled(button) { tab.click(button) }
   }
 
   expect notes_heard() == racked.join(" ")
+}
+
+test "steps that are typed faster than the beat are all heard" {
+  tab = open_tab("/?wash=cde-1x1-")
+  for key in ["1", "r", "q", "r"] {
+    tab.press(key)
+    wait(100ms)
+  }
+
+  wait(1s)
+  expect heard() == [:clank(:one), :thump, :ring(:d), :splash, :plop, :ring(:c), :splash]
 }
 
 // The D's sound is timed as its slow beat begins, and the quick beats after it once overtook it.

@@ -10,11 +10,18 @@ pub port Speaker {
 
   // The time is in milliseconds, on the clock that frames are timed by.
   play_at(sound: Sound, time: F64)
+
+  // Takes back the sounds that were sent for later than this. One that has begun rings on.
+  call_off_after(time: F64)
 }
 
 data Rig { context: AudioContext, input: GainNode }
 
+// A sound that was sent ahead, with its time on the frame clock and on the audio clock.
+data Booking { source: AudioBufferSourceNode, time: F64, when: F64 }
+
 var rig: Rig? = none
+var bookings = List<Booking>()
 var buffers = Map<Sound, AudioBuffer>()
 
 // The audio clock's lead over the frame clock, in seconds.
@@ -25,9 +32,11 @@ pub data WebAudio {}
 pub WebAudio is Speaker {
   fn wake(self) { wake_rig() }
 
-  fn play_now(self, sound: Sound) { start(sound, 0.0) }
+  fn play_now(self, sound: Sound) { _ = start(sound, 0.0) }
 
-  fn play_at(self, sound: Sound, time: F64) { start(sound, audio_time(time)) }
+  fn play_at(self, sound: Sound, time: F64) { book(sound, time) }
+
+  fn call_off_after(self, time: F64) { call_off(booking => booking.time > time) }
 }
 
 fn wake_rig() {
@@ -66,13 +75,34 @@ fn audio_time(frame_time: F64) -> F64 {
   max(frame_time / 1000.0 + @clock_lead, 0.0)
 }
 
-fn start(sound: Sound, when: F64) {
-  Rig { context, input } = @rig else return
+fn book(sound: Sound, time: F64) {
+  forget_begun()
+  when = audio_time(time)
+  if start(sound, when) is some(source) { @bookings.push(Booking { source, time, when }) }
+}
+
+fn call_off(is_unwanted: fn(Booking) -> Bool) {
+  forget_begun()
+  for booking in @bookings {
+    if is_unwanted(booking) { booking.source.stop() }
+  }
+
+  @bookings.retain(booking => not is_unwanted(booking))
+}
+
+fn forget_begun() {
+  now = @rig?.context.current_time else return
+  @bookings.retain(booking => booking.when > now)
+}
+
+fn start(sound: Sound, when: F64) -> AudioBufferSourceNode? {
+  Rig { context, input } = try @rig
   source = AudioBufferSourceNode(context, buffer: buffer_for(sound))
   panner = StereoPannerNode(context, pan: side_of(sound))
   source.connect(panner)
   panner.connect(input)
   source.start(when)
+  source
 }
 
 // From -1 to 1. A sound comes from the side of the picture that makes it.

@@ -43,6 +43,11 @@ def note_struck(samples, time):
     return note if rises[note] > 0.05 else "-"
 
 
+def notes_in(samples):
+    """The notes of the lower octave that sound in the samples, from the lowest up."""
+    return [note for note in "CDEFGAB" if strength(samples, PITCHES[note]) > 0.02]
+
+
 def attacks(samples):
     """The times at which a sound breaks out of near silence."""
     levels = [peak(samples[i : i + RATE // 200]) for i in range(0, len(samples), RATE // 200)]
@@ -89,6 +94,10 @@ class Speaker(unittest.TestCase):
         for button in ["Mute", "Step back"]:
             steps = [("slide", "Tempo", 60), ("click", "Play"), ("wait", 0.4), ("click", button)]
             self.assertEqual(peak(listen("/?wash=a-1x1-r", steps + [("wait", 0.6)])), 0.0, button)
+
+    def test_notes_do_not_pile_up_while_the_audio_clock_is_stopped(self):
+        steps = [("click", "Play"), ("stall", 1.4), ("click", "Pause"), ("wait", 1)]
+        self.assertEqual(notes_in(listen("/?wash=cdefgab-1x1-r", steps, frame_rate=60)), ["G"])
 
     def test_the_busiest_tune_is_loud_in_both_ears_and_does_not_clip(self):
         steps = [("slide", "Tempo", 480), ("click", "Play"), ("wait", 4)]

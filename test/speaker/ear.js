@@ -38,10 +38,12 @@ window.AudioContext = class extends OfflineAudioContext {
 
 const settle = () => new Promise(resolve => setTimeout(resolve))
 
-async function wait(seconds) {
+// The page's frames go on through a stall, while the audio clock stands still.
+async function wait(seconds, isStalled = false) {
   for (let frame = 0; frame < seconds * plan.frame_rate; frame++) {
     now += 1000 / plan.frame_rate
-    if (audio?.state === "running") await audio.renderUntilNow()
+    if (isStalled) audio.startedAt += 1000 / plan.frame_rate
+    else if (audio?.state === "running") await audio.renderUntilNow()
     for (const callback of frameCallbacks.splice(0)) callback(now)
     await settle()
   }
@@ -59,6 +61,7 @@ async function control(label) {
 
 const steps = {
   wait,
+  stall: seconds => wait(seconds, true),
   async click(label) { (await control(label)).click() },
   async slide(label, value) {
     const slider = await control(label)

@@ -1,6 +1,7 @@
 #!/usr/bin/env python3
 """Listens to the built page through its real speaker. The page tests use a stand-in for that."""
 import cmath
+import itertools
 import sys
 import unittest
 
@@ -98,6 +99,20 @@ class Speaker(unittest.TestCase):
     def test_notes_do_not_pile_up_while_the_audio_clock_is_stopped(self):
         steps = [("click", "Play"), ("stall", 1.4), ("click", "Pause"), ("wait", 1)]
         self.assertEqual(notes_in(listen("/?wash=cdefgab-1x1-r", steps, frame_rate=60)), ["G"])
+
+    def test_however_long_the_audio_clock_stops_only_the_latest_note_is_heard(self):
+        for tempo, beats in itertools.product([60, 250, 480], [2, 7]):
+            steps = [("slide", "Tempo", tempo), ("click", "Play")]
+            steps += [("stall", (beats - 0.5) * 60 / tempo), ("click", "Pause"), ("wait", 1)]
+            samples = listen("/?wash=cdefgab-1x1-r", steps, frame_rate=60)
+            self.assertEqual(notes_in(samples), ["CDEFGAB"[beats - 1]], (tempo, beats))
+
+    def test_an_audio_clock_that_only_stumbles_loses_no_note(self):
+        # It stops for 50 ms in each beat of 125.
+        stumbles = [("wait", 0.075), ("stall", 0.05)] * 7
+        steps = [("slide", "Tempo", 480), ("click", "Play"), *stumbles, ("click", "Pause")]
+        samples = listen("/?wash=cdefgab-1x1-r", steps + [("wait", 1)], frame_rate=40)
+        self.assertEqual(notes_in(samples), list("CDEFGAB"))
 
     def test_the_busiest_tune_is_loud_in_both_ears_and_does_not_clip(self):
         steps = [("slide", "Tempo", 480), ("click", "Play"), ("wait", 4)]

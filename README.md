@@ -45,6 +45,7 @@ has up to 120 steps and repeats until every pan is racked.
   longer offer may not be the shortest.
 - A change while it plays starts the cycle again. While it's paused, a new step is acted out.
 - Playing is held while the tab is hidden. Below ten frames a second, the music slows down.
+- If the sound device stalls, the picture goes on, and only the latest beat is heard when it's back.
 - A beat's sounds are timed as it begins. So a new tempo, or unmuting, starts with the next beat.
   Muting, a change or a jump silences the pan that's in the air, and one that has rung dies away.
 
@@ -88,8 +89,8 @@ has up to 120 steps and repeats until every pan is racked.
   It also checks the variations' routines, and every routine up to each ticket's par.
 - That the page asks the search about the tune that it shows, and withdraws an offer that's stale.
 - That the real speaker sounds each note, at its pitch and on its beat, with the clatter and without
-  clipping. test/listen.py renders the built page's Web Audio in Chromium, on a clock of its own. So
-  it doesn't try a sound card, or an audio clock that drifts, and nobody has listened by ear yet.
+  clipping. test/listen.py renders the built page's Web Audio in Chromium, on a clock of its own, which
+  it also stops and slows. It doesn't try a sound card, and nobody has listened by ear yet.
 - The picture, the chart, the controls, links, scores and the WAV file.
 
 ## The code

@@ -15,6 +15,9 @@ pub port Speaker {
   call_off_after(time: F64)
 }
 
+// Two beats that are closer than this, in seconds, are heard as one.
+const closest_beats = 0.03
+
 data Rig { context: AudioContext, input: GainNode }
 
 // A sound that was sent ahead, with its time on the frame clock and on the audio clock.
@@ -76,23 +79,23 @@ fn audio_time(frame_time: F64) -> F64 {
 }
 
 fn book(sound: Sound, time: F64) {
-  forget_begun()
   when = audio_time(time)
+
+  // While the audio clock is stopped, every beat gets the same time on it. Each takes the place of
+  // the one before, or they'd all sound together when it started again.
+  call_off(booking => booking.time < time and booking.when > when - closest_beats)
   if start(sound, when) is some(source) { @bookings.push(Booking { source, time, when }) }
 }
 
+// A sound that has begun is no longer a booking, and is left to ring.
 fn call_off(is_unwanted: fn(Booking) -> Bool) {
-  forget_begun()
+  now = @rig?.context.current_time else return
+  @bookings.retain(booking => booking.when > now)
   for booking in @bookings {
     if is_unwanted(booking) { booking.source.stop() }
   }
 
   @bookings.retain(booking => not is_unwanted(booking))
-}
-
-fn forget_begun() {
-  now = @rig?.context.current_time else return
-  @bookings.retain(booking => booking.when > now)
 }
 
 fn start(sound: Sound, when: F64) -> AudioBufferSourceNode? {

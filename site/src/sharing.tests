@@ -16,6 +16,17 @@ test "a reload keeps the work" {
   expect pans_in(tab, ".hatch") == "C E G C′ E′ G" and steps(tab) == "Stack 2, Rinse, Rest"
 }
 
+test "a reload straight after typing a routine keeps it" {
+  tab = open_tab("/?wash=cde-1x1-")
+  for key in ["1", "r", "q", "r"] {
+    tab.press(key)
+    wait(250ms)
+  }
+
+  tab.reload()
+  expect steps(tab) == "Stack 1, Rinse, Unstack 1, Rinse"
+}
+
 test "a copied link has the very latest change, and opens for a friend" {
   tab = open_tab("/?wash=dec-1x1-1ra")
   tab.click("Add Rinse")

@@ -1,4 +1,4 @@
-import test_tabs { css, open_tab, wait }
+import test_tabs { BrowserTab, css, open_tab, wait }
 import ./audio/speaker { Speaker }
 import ./helpers { Silent, pans_in, promised_tune, steps, write_routine }
 
@@ -25,6 +25,58 @@ test "a reload straight after typing a routine keeps it" {
 
   tab.reload()
   expect steps(tab) == "Stack 1, Rinse, Unstack 1, Rinse"
+}
+
+table Change | label: Str {
+  step       | "Add Rinse"
+  removal    | "Remove step 1"
+  clearing   | "Clear"
+  note       | "Pan 1: G"
+  pan        | "Add a pan"
+  stack      | "Add a stack"
+  height     | "Raise the stacks"
+  undo       | "Undo"
+  redo       | "Redo"
+}
+
+data Edit { change: Change, pause_ms: Int } where 0 <= pause_ms <= 400
+type Edits = List<Edit> where it.size <= 16
+
+fn work_in(tab: BrowserTab) -> (Text, Text, List<Text>) {
+  (steps(tab), promised_tune(tab), tab.texts(css(".counter output")))
+}
+
+test "whatever is changed, and however soon the reload comes, the work is as it was left" (
+  edits: Edits,
+) {
+  set_time_limit(120s)
+  tab = open_tab("/?wash=cde-1x1-1r")
+  tab.set_frame_rate(4)
+  for Edit { change, pause_ms } in edits {
+    wait(Duration.from_ms(pause_ms))
+    if tab.is_visible(change.label) and tab.is_enabled(change.label) { tab.click(change.label) }
+  }
+
+  left = work_in(tab)
+  tab.reload()
+  expect work_in(tab) == left
+}
+
+// Safari refuses a page that changes its address over 100 times in 30 seconds.
+test "a key that's held down doesn't flood the address, which catches up when it's let go" {
+  set_time_limit(120s)
+  tab = open_tab("/?wash=c-1x1-")
+  tab.set_frame_rate(4)
+  pause = each(30ms, 250ms)
+  var addresses = Set<Text>()
+  for _ in 0..120 {
+    tab.press("t")
+    wait(pause)
+    addresses.add(tab.address())
+  }
+
+  wait(500ms)
+  expect addresses.size <= 100 and tab.address() == "/?wash=c-1x1-{"z".repeat(120)}"
 }
 
 test "a copied link has the very latest change, and opens for a friend" {

@@ -44,6 +44,8 @@ has up to 120 steps and repeats until every pan is racked.
   is the shortest loop if there's one of up to 11, 8 or 7 steps, for one, two or three stacks. A
   longer offer may not be the shortest.
 - A change while it plays starts the cycle again. While it's paused, a new step is acted out.
+- The melody, stacks and routine are kept in the page's address, and nowhere else, so a reload keeps
+  them. After over 20 changes in quick succession, the address can be up to 0.4 s behind.
 - Playing is held while the tab is hidden. Below ten frames a second, the music slows down.
 - If the sound device stalls, the picture goes on, and only the latest beat is heard when it's back.
 - A beat's sounds are timed as it begins. So a new tempo, or unmuting, starts with the next beat.

@@ -18,14 +18,23 @@ task explain_broken_link {
   }
 }
 
+// Some browsers refuse a page that keeps changing its address many times a second. So a change is
+// written at once, in case of a reload, until a long burst of them has got ahead of this pace.
+const write_pace = 400ms
+const longest_burst = 20
+
+// When the writes so far would be over, if each had taken its turn at that pace.
+var paced_until = Clock.monotonic()
+
 task keep_address {
   restart on bench.current
 
-  // Some browsers refuse a page that changes its address many times a second.
-  await sleep(300ms)
-  if bench.current != (setup_in_address() else bench.opening) {
-    router.replace("?wash={link.to_code(bench.current)}")
-  }
+  if bench.current == (setup_in_address() else bench.opening) { return }
+  delay = @paced_until - Clock.monotonic() - write_pace * longest_burst
+  if delay > 0s { await sleep(delay) }
+
+  @paced_until = max(@paced_until, Clock.monotonic()) + write_pace
+  router.replace("?wash={link.to_code(bench.current)}")
 }
 
 pub action copy_link() {

@@ -39,22 +39,18 @@ table Change | label: Str {
   redo       | "Redo"
 }
 
-data Edit { change: Change, pause_ms: Int } where 0 <= pause_ms <= 400
-type Edits = List<Edit> where it.size <= 16
-
 fn work_in(tab: BrowserTab) -> (Text, Text, List<Text>) {
   (steps(tab), promised_tune(tab), tab.texts(css(".counter output")))
 }
 
-test "whatever is changed, and however soon the reload comes, the work is as it was left" (
-  edits: Edits,
-) {
+test "whatever is changed, and however soon the reload comes, the work is as it was left" {
   set_time_limit(120s)
   tab = open_tab("/?wash=cde-1x1-1r")
   tab.set_frame_rate(4)
-  for Edit { change, pause_ms } in edits {
-    wait(Duration.from_ms(pause_ms))
-    if tab.is_visible(change.label) and tab.is_enabled(change.label) { tab.click(change.label) }
+  pause = each(0ms, 400ms)
+  for change in Change.all[..each(1..=Change.all.size)] {
+    wait(pause)
+    tab.click(change.label)
   }
 
   left = work_in(tab)

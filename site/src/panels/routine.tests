@@ -73,6 +73,14 @@ test "a step is moved by dragging or by the keys" {
   expect tab.is_visible("Play")
 }
 
+test "pressing Enter twice on a step's Remove takes out that step and the next" {
+  tab = open_tab("/?wash=cde-1x1-r1ar")
+  tab.press_in("Remove step 1", "enter")
+  wait(1s)
+  tab.press("enter")
+  expect steps(tab) == "Unstack 1, Rinse"
+}
+
 test "a change while it plays begins a fresh cycle, and goes on playing" {
   tab = open_tab("/")
   tab.click("Play")

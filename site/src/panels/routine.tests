@@ -81,6 +81,29 @@ test "pressing Enter twice on a step's Remove takes out that step and the next" 
   expect steps(tab) == "Unstack 1, Rinse"
 }
 
+test "among steps that are alike, the focus goes with one that's moved, and stays at a removal" {
+  set_time_limit(120s)
+  var names: List<Text> = ["Rinse", "Rinse", "Stack 1", "Rinse"]
+  tab = open_tab("/?wash=cde-1x1-rr1r")
+  (from, to) = (each(0..4), each(0..4))
+  tab.press_in("Move step {from + 1}, {names[from]}", "space")
+  for _ in 0..(to - from).abs() {
+    tab.press(if to > from { "right" } else { "left" })
+  }
+
+  tab.press("space")
+  wait(1s)
+  moved = names.remove(from)
+  names.insert(to, moved)
+  expect steps(tab) == names.join(", ") and tab.is_focused("Move step {to + 1}, {names[to]}")
+
+  tab.press_in("Remove step {to + 1}", "enter")
+  wait(1s)
+  names.remove(to)
+  expect steps(tab) == names.join(", ")
+  expect tab.is_focused(if to < names.size { "Remove step {to + 1}" } else { css(".steps") })
+}
+
 test "a change while it plays begins a fresh cycle, and goes on playing" {
   tab = open_tab("/")
   tab.click("Play")

@@ -8,22 +8,21 @@ import ../rules/setup { max_steps }
 import ../words { move_name, verdict }
 import ./parts { IconButton, Tune, icon_for, kind_of }
 
-// A step's id is its move, and how many of those come before it. Unlike its index, that stays with
-// it when it's moved past other kinds of step, and so does the focus.
-data Step { id: (Move, Int), index: Int, move: Move }
+data Step { id: Int, index: Int, move: Move }
 
-live steps = numbered(bench.current.routine)
+// The id of the row at each place, which the focus goes by. A row that's moved takes its id along.
+// After any other change the ids stay put, so the focus keeps its place in the routine.
+var row_ids = List.filled_by(max_steps, index => Int(index))
 
-fn numbered(routine: [Move]) -> List<Step> {
-  List.filled_by(routine.size, index => {
-    move = routine[index]
-    Step { id: (move, routine[..index].count(earlier => earlier == move)), index, move }
-  })
-}
+live routine = bench.current.routine
 
-fn reorder(change: sortable.Move<(Move, Int)>) {
+live steps =
+  List.filled_by(@routine.size, index => Step { id: @row_ids[index], index, move: @routine[index] })
+
+fn reorder(change: sortable.Move<Int>) {
   var reordered = copy @steps
   change.apply(edit reordered, step => step.id)
+  for index, step in reordered { @row_ids[index] = step.id }
   bench.set_routine(reordered.map(step => step.move))
 }
 

@@ -1,4 +1,4 @@
-import test_tabs { css, open_tab, wait }
+import test_tabs { css, open_tab, role, wait }
 import ../audio/speaker { Speaker }
 import ../helpers { Silent, pans_in, promised_tune, steps, write_routine }
 
@@ -39,6 +39,18 @@ test "a routine that gets stuck says so, and its pans are still all racked" {
   expect tab.is_visible("Closing time: G drops into the sink.")
   wait(4200ms)
   expect pans_in(tab, ".rack") == "G E D C A G A C′ D′ E′"
+}
+
+test "a step that's struck out says why, to the pointer and to the keys" {
+  tab = open_tab("/?wash=cde-1x1-ar")
+  if each(true, false) {
+    tab.hover(css(".idle .name"))
+  } else {
+    tab.press_in("Move step 1, Unstack 1", "tab")
+  }
+
+  wait(1s)
+  expect tab.texts(role(:tooltip)) == ["This step never moves a pan"]
 }
 
 test "misses are counted" {

@@ -23,6 +23,15 @@ test "ten pans fit a phone and a tablet, on every tab" {
   }
 }
 
+test "every tooltip is on a button, or on something whose button has one too" {
+  tab = open_tab("/?wash=dec-1x1-ar")
+  tab.click(each("Chef’s tickets", "Variations", "Request a tune"))
+  wait(1s)
+  expect tab.count(css("button[data-tip]")) > 0
+  expect tab.count(css("[data-tip]:not(button)"))
+    == tab.count(css("[data-tip]:not(button) > button[data-tip]"))
+}
+
 test "nothing that's pressed at random breaks the page" {
   set_time_limit(300s)
   open_tab("/").run_random_steps(60)

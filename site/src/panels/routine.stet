@@ -80,17 +80,19 @@ view Chip(step: Step) {
   live is_current = player.latest_beat?.cue == some(:step(step.index))
   live is_idle =
     bench.washed.beats.all(beat => beat.cue != :step(step.index) or beat.outcome is :missed(_))
+  live tip: Text? = if @is_idle { "This step never moves a pan" } else { none }
 
   <span
     class="step move-{kind_of(step.move)}"
     class.idle={@is_idle}
     aria-current={if @is_current { "step" } else { none }}
-    data-tip={if @is_idle { "This step never moves a pan" } else { none }}
+    data-tip={@tip}
   >
     <span class="name">{move_name(step.move)}</span>
     <button
       class="plain remove"
       aria-label="Remove step {step.index + 1}"
+      data-tip={@tip}
       on.click={bench.remove_step(step.index)}
     >
       <Icon name={icons.x}/>

@@ -13,6 +13,21 @@ It's written in Stet, whose pages are experimental. It has only been tried in Ch
     stet prove            # proves the claims
     stet release          # writes the site to site/dist
 
+## Open questions for the owner
+
+- **Should work outlast its tab?** It's kept only in the address. Taking a ticket, an offer or a
+  variation replaces it, and only Undo brings it back, until a reload. A solved ticket keeps its
+  score but not its routine. The alternative is to save these in the browser.
+- **Should a request be kept?** Retuning one pan empties it, and so does a reload. Undo doesn't take
+  back Shuffle or the eraser. It could follow the melody, and be part of the link and of Undo.
+- **Should a star have to be the player's own work?** Requesting a ticket's tune and playing the
+  offer earns one, and so does opening a link to someone's answer.
+- **Should closing time wait for a routine that would finish?** A lap that only moves pans between
+  stacks brings it on, which very rarely cuts one short, as in `?wash=cd-3x1-r2ac3b1c`. It could
+  wait until the kitchen repeats itself.
+- **Should the picture wait for a sound device that has stalled?** Today it goes on, so a device
+  that's slow to wake can miss the first notes.
+
 ## Using it
 
 Press **Play**. Then change the melody, the stacks (up to three, and five high) or the routine, which
@@ -31,7 +46,8 @@ has up to 120 steps and repeats until every pan is racked.
 - **Chef's tickets** are eight puzzles. Your best scores stay in the browser.
 - **Journeys** charts each pan's way through the stacks. Drag on it to wind the cycle.
 - **Copy link** shares the melody, stacks and routine, and **Save sound** downloads two cycles as a
-  WAV file. **How it works** lists the keys.
+  WAV file, of up to five minutes.
+- **How it works** lists the keys. While the list of songs has the focus, it takes them for itself.
 
 ## Choices that the brief left open
 
@@ -46,6 +62,7 @@ has up to 120 steps and repeats until every pan is racked.
 - A change while it plays starts the cycle again. While it's paused, a new step is acted out.
 - The melody, stacks and routine are kept in the page's address, and nowhere else, so a reload keeps
   them. After over 20 changes in quick succession, the address can be up to 0.4 s behind.
+- Quick presses of Step forward are played in turn, as far as the end of the cycle.
 - Playing is held while the tab is hidden. Below ten frames a second, the music slows down.
 - If the sound device stalls, the picture goes on, and only the latest beat is heard when it's back.
 - A beat's sounds are timed as it begins. So a new tempo, or unmuting, starts with the next beat.
@@ -70,14 +87,15 @@ has up to 120 steps and repeats until every pan is racked.
   routine through, and what's proved is that nothing can become an offer without passing that check.
 - An offer is for the melody and tune that the search was given, on the same stacks or, if it says
   that those won't do, on larger ones. A variation keeps the melody and stacks that it was given.
-- A beat's sounds include a note just when a pan reaches the rack, and it's that pan's note.
+- A beat's sounds include a note just when a pan reaches the rack, and it's that pan's note. The
+  clatter is only tested.
 
 **Proved,** for every frame rate and tempo:
 
 - **Playing skips no beat, repeats none and swaps none,** unless you jump to another place. Each
   beat is timed to sound within its own span, and is never as much as 15 ms overdue when it's sent.
-  This is proved of the playhead. Giving it the frames, passing its beats to the speaker and drawing
-  its position are only tested.
+  This is proved of the playhead. That it keeps up with the tempo is only tested. So are giving it
+  the frames, which controls make it jump, sending its beats to the speaker and drawing its place.
 
 **Only tested:**
 
@@ -90,9 +108,10 @@ has up to 120 steps and repeats until every pan is racked.
   of those lengths, on two melodies and all 15 sizes, and some tunes of each length are requested.
   It also checks the variations' routines, and every routine up to each ticket's par.
 - That the page asks the search about the tune that it shows, and withdraws an offer that's stale.
+- That the notes heard are the pans seen to be racked, through any jumps, changes and mutes.
 - That the real speaker sounds each note, at its pitch and on its beat, with the clatter and without
-  clipping. test/listen.py renders the built page's Web Audio in Chromium, on a clock of its own, which
-  it also stops and slows. It doesn't try a sound card, and nobody has listened by ear yet.
+  clipping. test/listen.py renders the built page's Web Audio in Chromium, on a clock of its own,
+  which it also stops and slows. It doesn't try a sound card, and nobody has listened by ear yet.
 - The picture, the chart, the controls, links, scores and the WAV file.
 
 ## The code

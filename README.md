@@ -13,21 +13,6 @@ It's written in Stet, whose pages are experimental. It has only been tried in Ch
     stet prove            # proves the claims
     stet release          # writes the site to site/dist
 
-## Open questions for the owner
-
-- **Should work outlast its tab?** It's kept only in the address. Taking a ticket, an offer or a
-  variation replaces it, and only Undo brings it back, until a reload. A solved ticket keeps its
-  score but not its routine. The alternative is to save these in the browser.
-- **Should a request be kept?** Retuning one pan empties it, and so does a reload. Undo doesn't take
-  back Shuffle or the eraser. It could follow the melody, and be part of the link and of Undo.
-- **Should a star have to be the player's own work?** Requesting a ticket's tune and playing the
-  offer earns one, and so does opening a link to someone's answer.
-- **Should closing time wait for a routine that would finish?** A lap that only moves pans between
-  stacks brings it on, which very rarely cuts one short, as in `?wash=cd-3x1-r2ac3b1c`. It could
-  wait until the kitchen repeats itself.
-- **Should the picture wait for a sound device that has stalled?** Today it goes on, so a device
-  that's slow to wake can miss the first notes.
-
 ## Using it
 
 Press **Play**. Then change the melody, the stacks (up to three, and five high) or the routine, which
@@ -42,29 +27,59 @@ has up to 120 steps and repeats until every pan is racked.
 
 - **Request a tune** takes the pans in any order, and looks for a routine. If the stacks can't make
   that tune, it says which note they stick at, and offers larger stacks that can.
+- **Keep time** lets a request have a rhythm too. Each place gets a length of 1 to 4 counts.
 - **Variations** shows what the shortest routines make of your melody.
 - **Chef's tickets** are eight puzzles. Your best scores stay in the browser.
 - **Journeys** charts each pan's way through the stacks. Drag on it to wind the cycle.
-- **Copy link** shares the melody, stacks and routine, and **Save sound** downloads two cycles as a
-  WAV file, of up to five minutes.
+- **Copy link** shares the melody, stacks, routine, tempo and request, and **Save sound** downloads
+  two cycles as a WAV file, of up to five minutes.
 - **How it works** lists the keys. While the list of songs has the focus, it takes them for itself.
+
+## Keeping time
+
+The *pace* is how many beats make a count, and is 2 or more. A routine keeps time at a pace when:
+
+- It rings the requested notes in order, without closing time, in a cycle of at most 120 beats.
+- From each note to the next is exactly that note's length times the pace, in beats.
+- From the last note to the next cycle's first is a whole number of counts, and at least the last
+  note's length. That takes in the breath between cycles, and the *lead-in* before the first note.
+
+The offer keeps time at the smallest pace that any routine on these stacks can. It's the routine
+that's offered with the switch off, if that keeps time at that pace. Otherwise its lead-in is short,
+but neither that nor the routine need be the shortest. Playing it sets the tempo to 100 times the
+pace, or to 480 if that's less. If the order can be made but no routine keeps time, the page says
+that the rhythm is the trouble. Whichever is the trouble, it offers the smallest larger stacks on
+which a routine keeps time.
+
+Lengths belong to the places, and not to the pans, so choosing another order leaves them alone, and
+so does the switch. The eraser empties the request and sets them back to 1. Any change in the number
+of pans does the same. Other changes of melody keep the request, each pan with its new note. Undo
+and Redo don't restore a request or a tempo.
 
 ## Choices that the brief left open
 
 - A step that can't be done is a *miss*. It moves nothing, takes its beat, and sounds as a knock.
 - A routine may never finish by itself. So if a whole lap gets no pan out of the hatch or onto the
   rack, it's *closing time*, and the dishwasher clears the sink, the stacks and then the hatch. No
-  offered routine relies on that, and it doesn't serve a ticket.
+  offered routine relies on that, and it doesn't serve a ticket. A lap that only moves pans between
+  stacks brings it on too, which very rarely cuts a routine short, as in `?wash=cd-3x1-r2ac3b1c`.
 - A pan can move from one stack to another, by way of the sink.
-- A requested tune has the melody's own notes, and fixes their order but not their rhythm. The offer
-  is the shortest loop if there's one of up to 11, 8 or 7 steps, for one, two or three stacks. A
-  longer offer may not be the shortest.
+- A requested tune has the melody's own notes. With Keep time off, it fixes only their order, and the
+  offer is the shortest loop if there's one of up to 11, 8 or 7 steps, for one, two or three stacks.
+  A longer offer may not be the shortest.
+- The 120 beats of a cycle that keeps time include its lead-in, but not the breath after it.
 - A change while it plays starts the cycle again. While it's paused, a new step is acted out.
-- The melody, stacks and routine are kept in the page's address, and nowhere else, so a reload keeps
-  them. After over 20 changes in quick succession, the address can be up to 0.4 s behind.
+- The melody, stacks, routine, tempo and request are kept in the page's address, and nowhere else, so
+  a reload keeps them. After over 20 changes in quick succession, the address can be up to 0.4 s
+  behind. An old link opens at tempo 200, with no request. If any part of a link can't be read, it's
+  damaged, and none of it is used.
+- Taking a ticket, an offer or a variation replaces the work, and only Undo brings it back, until a
+  reload. A solved ticket keeps its score but not its routine.
+- A star needn't be the player's own work. Playing an offer earns one, and so does a friend's link.
 - Quick presses of Step forward are played in turn, as far as the end of the cycle.
 - Playing is held while the tab is hidden. Below ten frames a second, the music slows down.
 - If the sound device stalls, the picture goes on, and only the latest beat is heard when it's back.
+  So a device that's slow to wake can miss the first notes.
 - A beat's sounds are timed as it begins. So a new tempo, or unmuting, starts with the next beat.
   Muting, a change or a jump silences the pan that's in the air, and one that has rung dies away.
 

@@ -2,6 +2,7 @@
 // searches, so that a slip in them can't be in it too.
 import ./kitchen { Layout, Move }
 import ./notes { Note }
+import ./rhythm { Length }
 
 // The hatch is kept back to front, so that its next pan is its last.
 data Plain { hatch: List<Note>, piles: List<List<Note>>, sink: Note?, rack: List<Note> }
@@ -43,6 +44,37 @@ pub fn plain_tune(melody: [Note], layout: Layout, routine: [Move]) -> List<Note>
   }
 
   now.rack
+}
+
+// The beats from each note to the next, and then to the next cycle's first. It's none if the routine
+// is stopped by closing time, or takes over 120 beats.
+pub fn plain_gaps(melody: [Note], layout: Layout, routine: [Move]) -> List<Int>? {
+  _ = try plain_tune(melody, layout, routine)
+  var now = Plain(melody, layout), rings = List<Int>(), beat = 0
+  while rings.size < melody.size {
+    if beat == 120 { return none }
+    now.make(routine[beat % routine.size], layout.height)
+    if now.rack.size > rings.size { rings.push(beat) }
+    beat += 1
+  }
+
+  rings.push(with_breath(beat) + rings[0])
+  List.filled_by(melody.size, i => rings[i + 1] - rings[i])
+}
+
+// The breath is at least three beats, and fills out a bar of four.
+fn with_breath(beat_count: Int) -> Int {
+  var total = beat_count + 3
+  while total % 4 != 0 { total += 1 }
+  total
+}
+
+pub fn are_in_time(gaps: [Int], lengths: [Length], pace: Int) -> Bool {
+  counts = gaps.map(gap => gap / pace)
+  last = lengths.size - 1
+  gaps.all(gap => gap % pace == 0)
+    and counts[..last] == lengths[..last].map(length => Int(length))
+    and counts[last] >= lengths[last]
 }
 
 // Tries every routine of up to `max_length` of these moves. It returns each tune that they ring,

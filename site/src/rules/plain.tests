@@ -46,8 +46,8 @@ pub fn plain_tune(melody: [Note], layout: Layout, routine: [Move]) -> List<Note>
   now.rack
 }
 
-// The beats from each note to the next, and then to the next cycle's first. It's none if the routine
-// is stopped by closing time, or takes over 120 beats.
+// The beats from each note to the next, and then to the next cycle's first. It's none if the
+// routine is stopped by closing time, or takes over 120 beats.
 pub fn plain_gaps(melody: [Note], layout: Layout, routine: [Move]) -> List<Int>? {
   _ = try plain_tune(melody, layout, routine)
   var now = Plain(melody, layout), rings = List<Int>(), beat = 0
@@ -75,6 +75,51 @@ pub fn are_in_time(gaps: [Int], lengths: [Length], pace: Int) -> Bool {
   gaps.all(gap => gap % pace == 0)
     and counts[..last] == lengths[..last].map(length => Int(length))
     and counts[last] >= lengths[last]
+}
+
+// The smallest pace at which any moves keep time, and the shortest lead-in at that pace. It tries
+// every move on every beat, and follows all the kitchens that there could be.
+pub fn plain_pace(melody: [Note], layout: Layout, tune: [Note], lengths: [Length]) -> (Int, Int)? {
+  for pace in 2..=124 {
+    var waiting = Set.of([Plain(melody, layout)]), failed_with = 0
+    gaps = lengths[..tune.size - 1].map(length => length * pace)
+    for lead_in in 0..120 - gaps.sum() {
+      repeat = with_breath(lead_in + gaps.sum() + 1) - gaps.sum()
+      if are_in_time(gaps + [repeat], lengths, pace) {
+        // A rest keeps every kitchen, so if there are no more than last time, there never will be.
+        if waiting.size == failed_with { break }
+        if can_play(waiting, layout, tune, [1] + gaps) { return (pace, lead_in) }
+        failed_with = waiting.size
+      }
+
+      waiting = after_beat(waiting, layout, [])
+    }
+  }
+
+  none
+}
+
+fn can_play(take kitchens: Set<Plain>, layout: Layout, tune: [Note], gaps_before: [Int]) -> Bool {
+  for turn, gap in gaps_before {
+    for _ in 1..gap { kitchens = after_beat(kitchens, layout, tune[..turn]) }
+    kitchens = after_beat(kitchens, layout, tune[..turn + 1])
+  }
+
+  not kitchens.is_empty()
+}
+
+// The kitchens with this rack that one more move can lead to.
+fn after_beat(kitchens: Set<Plain>, layout: Layout, rack: [Note]) -> Set<Plain> {
+  var next = Set<Plain>()
+  for kitchen in kitchens {
+    for move in every_move {
+      var after = copy kitchen
+      after.make(move, layout.height)
+      if after.rack == rack { next.add(after) }
+    }
+  }
+
+  next
 }
 
 // Tries every routine of up to `max_length` of these moves. It returns each tune that they ring,

@@ -37,6 +37,7 @@ pub fn ringing_beats(beats: [Beat]) -> List<Int> {
   claim every at: Int {
     result.has(at) == (0 <= at < beats.size and beats[at].outcome.ringing() is not none)
   }
+
   claim every i in 1..result.size { result[i - 1] < result[i] }
 
   var rings = List<Int>()

@@ -3,6 +3,7 @@ import icons { Icon }
 import ../bench
 import ../request
 import ../rules/offer { Offer }
+import ../rules/rhythm { max_beats }
 import ../words { layout_name, verdict }
 import ./parts { IconButton, Strip }
 
@@ -69,12 +70,21 @@ view Reply() {
         </strong>
         " Every routine is stuck by note {notes_rung + 1}, the {request.tune[notes_rung].label}."
       </p>
-      if with_more_room is some(offer) {
-        <p>"With {layout_name(offer.setup.layout)}, it takes {step_count(offer)}."</p>
-        <Offered offer={offer} label="Make room and play it"/>
-      }
+      if with_more_room is some(offer) { <MoreRoom offer={offer}/> }
+    }
+    :answered(:out_of_time(with_more_room)) => {
+      <p>
+        <strong class="warning">"The rhythm is the trouble."</strong>
+        " That order can be made with {layout_name(bench.current.layout)}, but no routine keeps time in a cycle of up to {max_beats} beats."
+      </p>
+      if with_more_room is some(offer) { <MoreRoom offer={offer}/> }
     }
   }
+}
+
+view MoreRoom(offer: Offer) {
+  <p>"With {layout_name(offer.setup.layout)}, it takes {step_count(offer)}."</p>
+  <Offered offer={offer} label="Make room and play it"/>
 }
 
 fn step_count(offer: Offer) -> Text { offer.setup.routine.size.with_noun("step", "steps") }

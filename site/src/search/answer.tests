@@ -1,6 +1,7 @@
 import random
 import ../rules/notes { Note }
-import ../rules/plain { fewest_steps, working_moves }
+import ../rules/plain { are_in_time, fewest_steps, plain_gaps, plain_pace, working_moves }
+import ../rules/rhythm { Length }
 
 const one_stack = Layout { stack_count: 1, height: 5 }
 
@@ -55,6 +56,7 @@ test "any order of ten pans gets a routine, on these stacks or on larger ones" {
   offer = match answer(Goal { melody: Note.all, layout, tune }) {
     :offered(offer) => offer
     :impossible(_, roomier) => roomier else panic("three stacks of five can make any order")
+    :out_of_time(_) => panic("no rhythm was asked for")
   }
 
   expect offer.setup.tune() == tune and not offer.setup.cycle().needs_closing()
@@ -106,4 +108,99 @@ test "the offer is the shortest loop, if there's one of up to 11, 8 or 7 steps" 
       expect offer_for(melody, layout, tunes[i]).setup.routine.size == steps
     }
   }
+}
+
+fn one_of(height: Int) -> Layout { Layout { stack_count: 1, height } }
+
+fn two_of(height: Int) -> Layout { Layout { stack_count: 2, height } }
+
+fn timed_offer(goal: Goal, lengths: List<Length>) -> Offer {
+  :offered(offer) = answer(Goal { ..goal, lengths }) else panic("nothing was offered")
+  offer
+}
+
+// The last gap is the one to the next cycle's first note.
+fn gaps_in(offer: Offer) -> List<Int> {
+  plain_gaps(offer.setup.melody, offer.setup.layout, offer.setup.routine)
+    else panic("it's too long")
+}
+
+test "Twinkle keeps time at pace 3 on one stack, and at pace 2 on two" {
+  goal = Goal {
+    melody: [:g, :c, :c, :a, :a, :g, :g],
+    layout: one_of(2),
+    tune: [:c, :c, :g, :g, :a, :a, :g],
+  }
+
+  expect gaps_in(offer_for(goal.melody, goal.layout, goal.tune))[..6] == [2, 2, 3, 2, 2, 5]
+
+  offer = timed_offer(goal, [1, 1, 1, 1, 1, 1, 2])
+  expect offer.rhythm?.pace == 3 and gaps_in(offer) == [3, 3, 3, 3, 3, 3, 6]
+  expect timed_offer(Goal { ..goal, layout: two_of(2) }, [1, 1, 1, 1, 1, 1, 2]).rhythm?.pace == 2
+}
+
+test "the usual offer stands if it keeps time, and not if it cuts the last note short" {
+  goal = Goal { melody: [:c, :d, :e, :g], layout: one_of(1), tune: [:d, :c, :g, :e] }
+  even = timed_offer(goal, [1, 1, 1, 1])
+  expect even.rhythm?.pace == 2
+  expect even.setup.routine == [:stack(:one), :rinse, :unstack(:one), :rinse]
+
+  held = timed_offer(goal, [1, 1, 1, 4])
+  expect held.rhythm?.pace == 2 and gaps_in(held) == [2, 2, 2, 10]
+}
+
+test "a long note makes room for the clatter, and so allows a smaller pace" {
+  goal = Goal { melody: [:c, :d, :e, :f], layout: one_of(2), tune: [:c, :f, :e, :d] }
+  expect timed_offer(goal, [1, 1, 1, 1]).rhythm?.pace == 3
+  offer = timed_offer(goal, [2, 1, 1, 1])
+  expect offer.rhythm?.pace == 2 and gaps_in(offer)[..3] == [4, 2, 2]
+}
+
+test "an order that can't be made says where it sticks, and is offered stacks that keep time" {
+  goal = Goal { melody: [:c, :d, :e], layout: one_of(2), tune: [:e, :c, :d], lengths: [3, 1, 2] }
+  :impossible(1, some(offer)) = answer(goal) else panic("it isn't stuck by the second note")
+  expect offer.setup.layout == two_of(2)
+  expect offer.rhythm?.pace == 2 and gaps_in(offer)[..2] == [6, 2]
+}
+
+test "a rhythm that no cycle has room for is the trouble, and is offered stacks that keep time" {
+  tune: List<Note> = [:c, :a, :g, :f, :e, :d, :b, :high_c, :high_d, :high_e]
+  goal = Goal { melody: Note.all, layout: one_of(4), tune }
+  expect timed_offer(goal, [1, 1, 1, 1, 1, 1, 1, 1, 1, 1]).rhythm?.pace == 5
+  :out_of_time(some(offer)) = answer(Goal { ..goal, lengths: [1, 4, 4, 4, 4, 4, 4, 4, 4, 4] })
+    else panic("the rhythm isn't the trouble")
+  expect offer.setup.layout == two_of(4) and offer.rhythm?.pace == 2
+}
+
+test "larger stacks that make the order but can't keep time are passed over" {
+  tune: List<Note> = [:c, :a, :g, :f, :e, :d, :b, :high_c, :high_d, :high_e]
+  goal = Goal { melody: Note.all, layout: one_of(3), tune }
+  :impossible(1, some(untimed)) = answer(goal) else panic("it isn't stuck by the second note")
+  :impossible(1, some(timed)) = answer(Goal { ..goal, lengths: [1, 4, 4, 4, 4, 4, 4, 4, 4, 4] })
+    else panic("it isn't stuck by the second note")
+  expect untimed.setup.layout == one_of(4) and timed.setup.layout == two_of(3)
+}
+
+test "one pan keeps time, however long its note" {
+  length = each(1..=4)
+  offer = timed_offer(Goal { melody: [:g], layout: one_of(1), tune: [:g] }, [length])
+  expect offer.rhythm?.pace == 2 and gaps_in(offer) == [if length <= 2 { 4 } else { 8 }]
+}
+
+test "the usual offer is kept whenever it keeps time at the slow model's pace" {
+  set_time_limit(120s)
+  melody = Note.all[..each(4, 5)]
+  layout = each(one_of(2), one_of(4), two_of(2))
+  lengths = List.filled(melody.size, Length(1))
+  var kept = 0
+  for tune, _ in fewest_steps(melody, layout, working_moves(layout), 8) {
+    usual = offer_for(melody, layout, tune)
+    offer = timed_offer(Goal { melody, layout, tune }, lengths)
+    (pace, _) = plain_pace(melody, layout, tune, lengths) else panic("it can't keep time")
+    is_in_time = are_in_time(gaps_in(usual), lengths, pace)
+    expect offer.rhythm?.pace == pace and (offer.setup == usual.setup) == is_in_time
+    kept += Int(is_in_time)
+  }
+
+  expect kept > 0
 }

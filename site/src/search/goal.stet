@@ -1,8 +1,10 @@
 // What the searches are looking for.
 import ../rules/kitchen { Kitchen, Layout, Move, Outcome }
 import ../rules/notes { Melody, Note }
+import ../rules/rhythm { Length }
 
-pub data Goal { melody: Melody, layout: Layout, tune: List<Note> }
+// It only has lengths if it has to keep time.
+pub data Goal { melody: Melody, layout: Layout, tune: List<Note>, lengths: List<Length>? = none }
 
 pub fn Goal.start(self) -> Kitchen { Kitchen(@layout, @melody.size) }
 

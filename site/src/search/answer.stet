@@ -1,6 +1,7 @@
 // The page's answer to a request for a tune.
 import ../rules/kitchen { Layout, Move, max_height, max_stacks }
 import ../rules/offer { Offer }
+import ../rules/rhythm { Rhythm }
 import ../rules/setup { Routine, Setup }
 import ./goal { Goal }
 import ./loops { find_loop, longest_loop }
@@ -49,11 +50,11 @@ fn offer_to_suit(goal: Goal, route: [Move]) -> Offer? {
 
   lengths = goal.lengths else return best_offer(goal, route)
   timed = try find_timed_route(goal, lengths)
-  if best_offer(goal, route).in_time(timed.rhythm) is some(usual) { return usual }
-  some(
-    checked_offer(goal, repeated_part(timed.moves)).in_time(timed.rhythm)
-      else panic("the search found a routine that doesn't keep time")
-  )
+  rhythm = Rhythm { lengths, pace: timed.pace }
+  if best_offer(goal, route).in_time(rhythm) is some(usual) { return usual }
+
+  offer = checked_offer(goal, repeated_part(timed.moves))
+  some(offer.in_time(rhythm) else panic("the search found a routine that doesn't keep time"))
 }
 
 // Prefers a short loop to the route, which takes just one lap.

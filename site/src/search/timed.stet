@@ -5,7 +5,7 @@
 // An *opening* is how the pans stand once the first note has rung. The search plays on from every
 // opening, and only stops early at the least pace. So if it finds nothing, no routine keeps time.
 import ../rules/kitchen { Move, max_pans }
-import ../rules/rhythm { Length, Rhythm, least_pace, max_beats }
+import ../rules/rhythm { Length, Pace, Rhythm, least_pace, max_beats }
 import ../rules/setup { max_steps }
 import ../timing { loop_length }
 import ./goal { Goal }
@@ -13,7 +13,7 @@ import ./sketch { Arrangement, Sketch, Trip, trips_in }
 
 claim max_beats <= max_steps
 
-pub data TimedRoute { rhythm: Rhythm, moves: List<Move> }
+pub data TimedRoute { pace: Pace, moves: List<Move> }
 
 pub fn find_timed_route(goal: Goal, lengths: [Length]) -> TimedRoute? {
   // These are the paces that would beat the best so far, from the smallest up.
@@ -31,7 +31,7 @@ pub fn find_timed_route(goal: Goal, lengths: [Length]) -> TimedRoute? {
       // If the clatter doesn't fit between the notes at this pace, it won't at a smaller one.
       rest = attempts[i].play_on(opening.sketch) else break
       moves = rests(size - opening.beats) + moves_along(opening.trail) + rest
-      best = TimedRoute { rhythm: copy attempts[i].rhythm, moves }
+      best = TimedRoute { pace: attempts[i].rhythm.pace, moves }
       attempts.truncate(i)
     }
   }

@@ -8,8 +8,8 @@ fn checked_route(goal: Goal, lengths: [Length]) -> (Int, Int)? {
   route = try find_timed_route(goal, lengths)
   gaps = plain_gaps(goal.melody, goal.layout, route.moves) else panic("it doesn't finish in time")
   expect plain_tune(goal.melody, goal.layout, route.moves) == goal.tune
-  expect are_in_time(gaps, lengths, route.rhythm.pace)
-  (route.rhythm.pace, route.moves.find(:rinse) else panic("nothing rings"))
+  expect are_in_time(gaps, lengths, route.pace)
+  (route.pace, route.moves.find(:rinse) else panic("nothing rings"))
 }
 
 fn compare_with_model(goal: Goal, lengths: [Length]) {

@@ -4,6 +4,7 @@ import ./rules/notes { Melody }
 import ./sharing
 import ./songs { songs }
 import ./player
+import ./request
 import ./rules/kitchen { Layout, Move }
 import ./rules/setup { Routine, Setup, max_steps }
 
@@ -25,9 +26,16 @@ pub live can_undo = @history.can_undo()
 pub live can_redo = @history.can_redo()
 pub live is_routine_full = @current.routine.size == max_steps
 
-// Every change comes through here.
+// Every change comes through here, apart from Undo and Redo.
 fn change_to(setup: Setup) {
+  pan_count = @current.melody.size
   if setup != @current { @history.record(replace(edit @current, setup)) }
+  fit_request(pan_count)
+}
+
+// A request means nothing for another number of pans.
+fn fit_request(pans_before: Int) {
+  if @current.melody.size != pans_before { request.start_over() }
 }
 
 // A change makes a different cycle, which is played from its start.
@@ -42,11 +50,15 @@ pub fn perform(setup: Setup) {
 }
 
 pub fn undo() {
+  pan_count = @current.melody.size
   if @history.undo(edit @current) { player.go_to(0) }
+  fit_request(pan_count)
 }
 
 pub fn redo() {
+  pan_count = @current.melody.size
   if @history.redo(edit @current) { player.go_to(0) }
+  fit_request(pan_count)
 }
 
 // Unless the cycle is playing, the dishwasher acts out the new step.

@@ -10,10 +10,9 @@ import ./search/goal { Goal }
 
 pub type Search = incomplete | running | unavailable | answered(Answer)
 
-// A request is an order for one melody's pans, so it means nothing once the melody has changed.
-data Draft { melody: List<Note>, picks: List<Pan> }
-
-var draft = Draft { melody: [], picks: [] }
+// A request is an order for the pans, whatever they're tuned to. The bench starts it over when
+// their number changes.
+pub var picks: List<Pan> = []
 
 // An answer is kept with its goal, so that it can't be shown for any other.
 var latest: (Goal, Search)? = none
@@ -21,7 +20,6 @@ var latest: (Goal, Search)? = none
 live melody = bench.current.melody
 live pans = List.filled_by(@melody.size, pan => Int(pan))
 
-pub live picks: List<Pan> = if @draft.melody == @melody { @draft.picks } else { [] }
 pub live tune = @picks.map(pan => @melody[pan])
 
 live wanted: Goal? = if @picks.size == @melody.size {
@@ -82,4 +80,4 @@ fn shuffled(take pans: List<Pan>) -> List<Pan> {
   pans
 }
 
-fn set_picks(picks: List<Pan>) { @draft = Draft { melody: @melody, picks } }
+fn set_picks(picks: List<Pan>) { @picks = picks }

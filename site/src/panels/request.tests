@@ -100,3 +100,35 @@ test "going straight to another tune withdraws the offer until that tune's is fo
   tab.click("Play this routine")
   expect promised_tune(tab) == "C E G G C′ E′"
 }
+
+test "a request follows its pans through any melody of the same size, and through Undo" {
+  tab = open_tab("/?wash=cdefgabC-2x4-r")
+  pick(tab, "3, E; 1, C")
+  tab.click("Pan 3: B")
+  expect requested(tab) == "B C"
+  tab.type("Song", "Westminster chimes")
+  expect requested(tab) == "G A"
+
+  // Undo takes back the song, and not the order that was chosen after it.
+  tab.click("Backwards")
+  wait(1s)
+  tab.click("Undo")
+  expect requested(tab) == "C′ B A G F B D C" and not tab.is_visible("Play this routine")
+  wait(1s)
+  tab.click("Play this routine")
+  expect promised_tune(tab) == "C′ B A G F B D C"
+}
+
+test "any change in the number of pans empties the request for good" {
+  tab = open_tab("/?wash=cdef-1x2-r")
+  for change in ["Add a pan", "Remove a pan", "Undo", "Redo"] {
+    tab.click("Backwards")
+    tab.click(change)
+    expect requested(tab) == ""
+  }
+
+  tab.click("Backwards")
+  tab.type("Song", "Bugle call")
+  tab.click("Undo")
+  expect tab.is_visible("4 pans still to choose.")
+}

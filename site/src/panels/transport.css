@@ -10,6 +10,7 @@
 .steppers { display: flex; }
 .tempo { display: flex; gap: 0.5rem; align-items: center; margin-inline-start: auto; }
 .tempo input { width: 6.5rem; }
+.tempo b { flex: none; width: 3ch; font-weight: 500; }
 
 /* Two lines have to fit in a button's height, or the page would jump as the words change. */
 .narration { flex: 1 1 12rem; margin: 0; color: var(--muted-foreground); line-height: 1rem; }

@@ -40,6 +40,7 @@ pub view Transport() {
         value={player.tempo}
         on.input={player.set_tempo(value)}
       />
+      <b class="number" aria-hidden="true">{player.tempo}</b>
     </label>
     <IconButton
       label={if player.is_muted { "Unmute" } else { "Mute" }}

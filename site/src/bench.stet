@@ -1,23 +1,13 @@
 // The setup that's being worked on, and each way to change it.
 import extra/undo { History }
 import ./rules/notes { Melody }
-import ./sharing
-import ./songs { songs }
+import ./address
 import ./player
 import ./request
 import ./rules/kitchen { Layout, Move }
 import ./rules/setup { Routine, Setup, max_steps }
 
-pub const opening = Setup {
-  melody: songs[0].melody,
-  layout: Layout { stack_count: 2, height: 4 },
-  routine: [
-    :stack(:one), :stack(:one), :rinse, :stack(:two), :rinse, :rest,
-    :unstack(:one), :rinse, :unstack(:two), :rinse, :unstack(:one), :rinse,
-  ],
-}
-
-pub var current = sharing.setup_in_address() else opening
+pub var current = address.work()
 var history = History<Setup>.new()
 
 pub live washed = @current.cycle()

@@ -1,5 +1,5 @@
 // What the page tests share.
-import test_tabs { BrowserTab, css }
+import test_tabs { BrowserTab, css, open_tab, wait }
 import ./audio/sounds { Sound }
 import ./audio/speaker { Speaker }
 
@@ -28,4 +28,34 @@ pub Silent is Speaker {
   fn play_at(self, _sound: Sound, _time: F64) {}
 
   fn call_off_after(self, _time: F64) {}
+}
+
+pub fn requested(tab: BrowserTab) -> Text { tab.texts(css(".wanted .dot")).join(" ") }
+
+// Taps pans such as "2, E; 1, C" into the request.
+pub fn pick(tab: BrowserTab, pans: Str) {
+  for pan in pans.split_text("; ") { tab.click("Request pan {pan}") }
+}
+
+// The lengths that are shown, such as "2 1 1".
+pub fn lengths_in(tab: BrowserTab) -> Text {
+  List
+    .filled_by(tab.count(css(".lengths select")), i => tab.value("Length of note {i + 1}"))
+    .join(" ")
+}
+
+pub fn set_lengths(tab: BrowserTab, lengths: Str) {
+  for i, length in lengths.split(' ').list() { tab.type("Length of note {i + 1}", length) }
+}
+
+pub fn tempo_in(tab: BrowserTab) -> Text { tab.texts(css(".tempo .number")).join("") }
+
+// Asks for C F E D with a long C, which one stack of two can ring at pace 2.
+pub fn open_timed_request() -> BrowserTab {
+  tab = open_tab("/?wash=cdef-1x2-r")
+  pick(tab, "1, C; 4, F; 3, E; 2, D")
+  tab.click("Keep time")
+  set_lengths(tab, "2 1 1 1")
+  wait(1s)
+  tab
 }

@@ -4,16 +4,14 @@ import browser
 import router
 import worker
 import widgets/toasts
+import ./address
 import ./audio/recording { can_record, max_minutes, record }
 import ./bench
 import ./link
 import ./player
-import ./rules/setup { Setup }
-
-pub fn setup_in_address() -> Setup? { link.from_code(try router.query("wash")) }
 
 task explain_broken_link {
-  if router.query("wash") is not none and setup_in_address() is none {
+  if address.is_damaged() {
     toasts.show("That link is damaged, so here’s the usual kitchen.", kind: :warning)
   }
 }
@@ -29,7 +27,7 @@ var paced_until = Clock.monotonic()
 task keep_address {
   restart on bench.current
 
-  if bench.current == (setup_in_address() else bench.opening) { return }
+  if bench.current == address.work() { return }
   delay = @paced_until - Clock.monotonic() - write_pace * longest_burst
   if delay > 0s { await sleep(delay) }
 
@@ -40,8 +38,8 @@ task keep_address {
 pub action copy_link() {
   skip if running
 
-  address = "{window.location.origin}{window.location.pathname}?wash={link.to_code(bench.current)}"
-  if await Clipboard.write(address) {
+  url = "{window.location.origin}{window.location.pathname}?wash={link.to_code(bench.current)}"
+  if await Clipboard.write(url) {
     toasts.show("Link copied. It has your melody, stacks and routine.", kind: :success)
   } else {
     toasts.show("This browser wouldn’t copy it. The address bar has the same link.", kind: :warning)

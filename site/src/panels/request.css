@@ -30,6 +30,25 @@
   border-radius: 50%;
 }
 
+.lengths { margin-top: -0.375rem; }
+
+/* Ten of these have to fit across a phone, so the arrow goes under the number. */
+.lengths select {
+  min-width: 0;
+  height: 2.5rem;
+  aspect-ratio: auto;
+  padding-bottom: 0.625rem;
+  background-image: conic-gradient(from -45deg at bottom, currentColor 90deg, transparent 0);
+  background-position: center bottom 0.3125rem;
+  background-size: 8px 4px;
+  font-size: 1rem;
+  text-align: center;
+  text-align-last: center;
+}
+
+.keep-time { display: flex; gap: 0.75rem; align-items: center; }
+.keep-time label { flex: none; }
+
 .orders { display: flex; gap: 0.25rem; align-items: center; }
 .orders .small { flex: 1 1 auto; padding-inline: 0.375rem; }
 

@@ -3,7 +3,7 @@ import icons { Icon }
 import ../bench
 import ../request
 import ../rules/offer { Offer }
-import ../rules/rhythm { max_beats }
+import ../rules/rhythm { max_beats, max_length }
 import ../words { layout_name, verdict }
 import ./parts { IconButton, Strip }
 
@@ -13,6 +13,7 @@ pub view RequestPanel() {
   <p class="hint">
     "Tap the pans in the order that you’d like to hear them, and the page will look for a routine."
   </p>
+  <KeepTime/>
   <div class="pans" role="group" aria-label="Pans to choose from">
     for pan, note in @melody key pan {
       <button
@@ -34,6 +35,7 @@ pub view RequestPanel() {
       }
     }
   </div>
+  if request.draft.keeps_time { <Lengths/> }
   <div class="orders">
     for order in request.Order.all {
       <button class="small" on.click={request.pick_all(order)}>{order.label}</button>
@@ -41,11 +43,47 @@ pub view RequestPanel() {
     <IconButton
       label="Start the request over"
       icon={icons.eraser}
-      disabled={request.picks.is_empty()}
+      disabled={request.draft.is_blank()}
       on.click={request.start_over()}
     />
   </div>
   <div class="reply" role="status"><Reply/></div>
+}
+
+// This goes above the lengths, so that it stays under the pointer as they come and go.
+view KeepTime() {
+  <div class="keep-time">
+    <label>
+      <input
+        type="checkbox"
+        role="switch"
+        checked={request.draft.keeps_time}
+        on.change={request.set_keeps_time(checked)}
+      />
+      "Keep time"
+    </label>
+    <small class="hint">
+      if request.draft.keeps_time {
+        "Set each note’s length, in counts."
+      } else {
+        "Ask for a rhythm too."
+      }
+    </small>
+  </div>
+}
+
+view Lengths() {
+  <div class="pans lengths" role="group" aria-label="Lengths, in counts">
+    for place, length in request.draft.lengths key place {
+      <select
+        aria-label="Length of note {place + 1}"
+        value={length}
+        on.change={request.set_length(place, value)}
+      >
+        for choice in 1..=max_length { <option value="{choice}">{choice}</option> }
+      </select>
+    }
+  </div>
 }
 
 view Reply() {
@@ -89,10 +127,12 @@ view MoreRoom(offer: Offer) {
 
 fn step_count(offer: Offer) -> Text { offer.setup.routine.size.with_noun("step", "steps") }
 
-// The offer is loaded whole, so it's played with the very melody and stacks that it was checked on.
 view Offered(offer: Offer, label: Str) {
+  if offer.rhythm is some(rhythm) {
+    <p>"It keeps time at pace {rhythm.pace}, which is {rhythm.pace} beats to a count."</p>
+  }
   <Strip routine={offer.setup.routine}/>
-  <button class="primary" on.click={bench.perform(offer.setup)}>
+  <button class="primary" on.click={request.play(offer)}>
     <Icon name={icons.play}/>{label}
   </button>
 }

@@ -1,20 +1,17 @@
 import test_tabs { BrowserTab, css, open_tab, wait }
 import ../audio/speaker { Speaker }
-import ../helpers { Silent, pans_in, promised_tune, steps }
+import ../helpers {
+  Silent, lengths_in, open_timed_request, pans_in, pick, promised_tune, requested, set_lengths,
+  steps, tempo_in,
+}
 import ../rules/notes { spell }
 
 with test_tabs, Speaker = Silent {}
-
-fn requested(tab: BrowserTab) -> Text { tab.texts(css(".wanted .dot")).join(" ") }
 
 fn open_bugle_call() -> BrowserTab {
   tab = open_tab("/")
   tab.type("Song", "Bugle call")
   tab
-}
-
-fn pick(tab: BrowserTab, pans: Str) {
-  for pan in pans.split_text("; ") { tab.click("Request pan {pan}") }
 }
 
 test "a tune that's tapped in gets a routine, which is heard to ring it" {
@@ -131,4 +128,152 @@ test "any change in the number of pans empties the request for good" {
   tab.type("Song", "Bugle call")
   tab.click("Undo")
   expect tab.is_visible("4 pans still to choose.")
+}
+
+fn states_pace(tab: BrowserTab, pace: Int) -> Bool {
+  tab.is_visible("It keeps time at pace {pace}, which is {pace} beats to a count.")
+}
+
+test "Twinkle is heard in time, cycle after cycle" {
+  set_time_limit(120s)
+  tab = open_tab("/?wash=gccaagg-1x2-")
+  tab.set_frame_rate(25)
+  tab.click("Request a tune")
+  pick(tab, "2, C; 3, C; 1, G; 6, G; 4, A; 5, A; 7, G")
+  tab.click("Keep time")
+  set_lengths(tab, "1 1 1 1 1 1 2")
+  wait(1s)
+  expect states_pace(tab, 3) and tempo_in(tab) == "200"
+
+  tab.click("Play this routine")
+  expect tempo_in(tab) == "300" and tab.value("Tempo") == "300"
+  wait(14s)
+  rings = Speaker.play_at.calls.filter(call => call.args.sound.note() is not none)
+  expect spell(rings.filter_map(call => call.args.sound.note()))
+    == "C C G G A A G C C G G A A G C C G G A A G"
+  for i in 1..rings.size {
+    gap = (rings[i].args.time - rings[i - 1].args.time).round()
+    expect gap == if i % 7 == 0 { 1200.0 } else { 600.0 }
+  }
+}
+
+test "with the switch off there are no lengths, no pace and no change of tempo" {
+  tab = open_tab("/?wash=cdeg-1x1-r")
+  expect not tab.is_checked("Keep time") and lengths_in(tab) == ""
+  pick(tab, "2, D; 1, C; 4, G; 3, E")
+  tab.click("Keep time")
+  expect lengths_in(tab) == "1 1 1 1"
+  set_lengths(tab, "3 1 1 4")
+  wait(1s)
+  expect states_pace(tab, 2)
+
+  tab.click("Keep time")
+  expect lengths_in(tab) == "" and not tab.is_visible("Play this routine")
+  wait(1s)
+  tab.type("Tempo", "90")
+  tab.click("Play this routine")
+  expect steps(tab) == "Stack 1, Rinse, Unstack 1, Rinse"
+  expect tempo_in(tab) == "90" and not states_pace(tab, 2)
+}
+
+test "a new length withdraws the offer" {
+  tab = open_tab("/?wash=cdeg-1x1-r")
+  pick(tab, "2, D; 1, C; 4, G; 3, E")
+  wait(1s)
+  tab.click("Keep time")
+  expect not tab.is_visible("Play this routine")
+  wait(1s)
+  expect states_pace(tab, 2)
+  expect tab.name_of(css(".reply .strip")) == "Stack 1, Rinse, Unstack 1, Rinse"
+
+  tab.type("Length of note 4", "4")
+  expect tab.is_visible("Looking for a routine…") and not tab.is_visible("Play this routine")
+  wait(1s)
+  expect states_pace(tab, 2)
+  expect tab.name_of(css(".reply .strip"))
+    == "Rest, Rest, Stack 1, Rinse, Unstack 1, Rinse, Stack 1, Rinse, Unstack 1, Rinse"
+}
+
+test "lengths stay in their places, and only the eraser sets them back" {
+  tab = open_timed_request()
+  set_lengths(tab, "2 4 1 3")
+  for control in ["Request pan 1, C", "Backwards", "Rising", "Falling", "Shuffle", "Add a stack"] {
+    tab.click(control)
+    expect lengths_in(tab) == "2 4 1 3"
+  }
+
+  tab.click("Keep time")
+  tab.click("Keep time")
+  expect lengths_in(tab) == "2 4 1 3"
+  tab.click("Start the request over")
+  expect requested(tab) == "" and lengths_in(tab) == "1 1 1 1"
+  expect tab.is_disabled("Start the request over")
+
+  // There's something to erase even before a pan is chosen.
+  tab.type("Length of note 3", "2")
+  tab.click("Start the request over")
+  expect lengths_in(tab) == "1 1 1 1"
+}
+
+test "an order that sticks says where, and is offered room to keep time" {
+  tab = open_tab("/?wash=cde-1x2-r")
+  pick(tab, "3, E; 1, C; 2, D")
+  tab.click("Keep time")
+  set_lengths(tab, "3 1 2")
+  wait(1s)
+  expect tab.has_text(css(".reply"), "Every routine is stuck by note 2, the C.")
+  expect tab.has_text(css(".reply"), "With 2 stacks of height 2, it takes") and states_pace(tab, 2)
+  expect not tab.is_visible("The rhythm is the trouble.")
+}
+
+test "the tempo stops at 480, and a rhythm that can't be kept is said to be the trouble" {
+  tab = open_tab("/?wash=cdefgabCDE-1x4-r")
+  pick(tab, "1, C; 6, A; 5, G; 4, F; 3, E; 2, D; 7, B; 8, C′; 9, D′; 10, E′")
+  tab.click("Keep time")
+  wait(1s)
+  tab.click("Play this routine")
+  expect states_pace(tab, 5) and tempo_in(tab) == "480"
+
+  tab.click("Pause")
+  set_lengths(tab, "1 4 4 4 4 4 4 4 4 4")
+  wait(1s)
+  expect tab.is_visible("The rhythm is the trouble.")
+  expect tab.has_text(css(".reply"), "With 2 stacks of height 4, it takes") and states_pace(tab, 2)
+  tab.click("Make room and play it")
+  expect tab.texts(css(".counter output")) == ["10", "2", "4"] and tempo_in(tab) == "200"
+  expect promised_tune(tab) == "C A G F E D B C′ D′ E′"
+
+  tab.click("Undo")
+  expect tab.texts(css(".counter output")) == ["10", "1", "4"] and tempo_in(tab) == "200"
+}
+
+test "retuning a pan keeps the lengths, and adding one sets them back" {
+  tab = open_timed_request()
+  tab.click("Pan 2: A")
+  expect requested(tab) == "C F E A" and lengths_in(tab) == "2 1 1 1"
+  wait(1s)
+  tab.click("Play this routine")
+  expect states_pace(tab, 2) and promised_tune(tab) == "C F E A"
+
+  tab.click("Backwards")
+  expect requested(tab) == "F E A C" and lengths_in(tab) == "2 1 1 1"
+  tab.click("Add a pan")
+  expect requested(tab) == "" and lengths_in(tab) == "1 1 1 1 1" and tab.is_checked("Keep time")
+  tab.click("Undo")
+  expect requested(tab) == "" and lengths_in(tab) == "1 1 1 1"
+}
+
+test "the keys work the switch and the lengths, and add no steps as they do" {
+  tab = open_tab("/?wash=cdef-3x2-r")
+  tab.press_in("Keep time", "space")
+
+  // Measuring also takes this test to Chromium, where a list answers to the keys as it really does.
+  expect not tab.overflows_horizontally(css(".lengths"))
+  tab.press_in("Length of note 1", "3")
+  tab.press("tab")
+  tab.press("down")
+  expect lengths_in(tab) == "3 2 1 1" and steps(tab) == "Rinse"
+  expect tab.is_focused("Length of note 2") and tab.is_enabled("Start the request over")
+  tab.press_in("Keep time", "t")
+  expect steps(tab) == "Rinse, Rest"
 }

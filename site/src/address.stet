@@ -1,6 +1,6 @@
 // What the page starts with. This imports none of the page's state, so that all of it can ask.
 import router
-import ./link
+import ./link { Work }
 import ./rules/kitchen { Layout }
 import ./rules/setup { Setup }
 import ./songs { songs }
@@ -14,9 +14,9 @@ const opening = Setup {
   ],
 }
 
-fn linked() -> Setup? { link.from_code(try router.query("wash")) }
+fn linked() -> Work? { link.from_code(try router.query("wash")) }
 
 pub fn is_damaged() -> Bool { router.query("wash") is not none and linked() is none }
 
 // What's in the address, or else the usual kitchen.
-pub fn work() -> Setup { linked() else opening }
+pub fn work() -> Work { linked() else Work(opening) }

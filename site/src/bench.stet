@@ -7,7 +7,7 @@ import ./request
 import ./rules/kitchen { Layout, Move }
 import ./rules/setup { Routine, Setup, max_steps }
 
-pub var current = address.work()
+pub var current = address.work().setup
 var history = History<Setup>.new()
 
 pub live washed = @current.cycle()

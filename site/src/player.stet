@@ -1,4 +1,5 @@
 // Plays the cycle: keeps the place in it, and moves that on with each frame.
+import ./address
 import ./audio/sounds { sounds_of }
 import ./audio/speaker { Speaker }
 import ./bench
@@ -15,7 +16,7 @@ var place = Playhead.after(0)
 // When the place last moved on, by the frame clock. A sound for any later time is still in the air.
 var moved_at = 0.0
 
-pub var tempo: Tempo = 200
+pub var tempo: Tempo = address.work().tempo
 pub var is_muted = false
 
 // Counted in beats from the start of the cycle.

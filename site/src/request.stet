@@ -17,7 +17,7 @@ pub type Search = incomplete | running | unavailable | answered(Answer)
 
 // A request is an order for the pans, whatever they're tuned to. The bench starts it over when
 // their number changes.
-pub var draft = Draft.blank(address.work().melody.size)
+pub var draft = address.work().draft
 
 tested claim @draft.fits(@melody.size)
 

@@ -1,4 +1,4 @@
-// The ways to keep a piece or pass it on. The setup is kept in the page's address, so that a reload
+// The ways to keep a piece or pass it on. The work is kept in the page's address, so that a reload
 // or a link brings it back, and its sound can be saved as a file.
 import browser
 import router
@@ -7,8 +7,11 @@ import widgets/toasts
 import ./address
 import ./audio/recording { can_record, max_minutes, record }
 import ./bench
-import ./link
+import ./link { Work }
 import ./player
+import ./request
+
+live work = Work { setup: bench.current, tempo: player.tempo, draft: request.draft }
 
 task explain_broken_link {
   if address.is_damaged() {
@@ -25,22 +28,25 @@ const longest_burst = 20
 var paced_until = Clock.monotonic()
 
 task keep_address {
-  restart on bench.current
+  restart on @work
 
-  if bench.current == address.work() { return }
+  if @work == address.work() { return }
   delay = @paced_until - Clock.monotonic() - write_pace * longest_burst
   if delay > 0s { await sleep(delay) }
 
   @paced_until = max(@paced_until, Clock.monotonic()) + write_pace
-  router.replace("?wash={link.to_code(bench.current)}")
+  router.replace("?wash={link.to_code(@work)}")
 }
 
 pub action copy_link() {
   skip if running
 
-  url = "{window.location.origin}{window.location.pathname}?wash={link.to_code(bench.current)}"
+  url = "{window.location.origin}{window.location.pathname}?wash={link.to_code(@work)}"
   if await Clipboard.write(url) {
-    toasts.show("Link copied. It has your melody, stacks and routine.", kind: :success)
+    toasts.show(
+      "Link copied. It has your melody, stacks, routine, tempo and request.",
+      kind: :success,
+    )
   } else {
     toasts.show("This browser wouldn’t copy it. The address bar has the same link.", kind: :warning)
   }

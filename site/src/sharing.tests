@@ -1,6 +1,9 @@
 import test_tabs { BrowserTab, css, open_tab, wait }
 import ./audio/speaker { Speaker }
-import ./helpers { Silent, pans_in, promised_tune, steps, write_routine }
+import ./helpers {
+  Silent, lengths_in, open_timed_request, pans_in, promised_tune, requested, steps, tempo_in,
+  write_routine,
+}
 
 with test_tabs, Speaker = Silent {}
 
@@ -89,6 +92,56 @@ test "a damaged link says so, and opens the usual kitchen" {
   tab = open_tab("/?wash=cde-9x9-r")
   expect tab.has_text(css(".toast"), "That link is damaged")
   expect tab.value("Song") == "Two climbs"
+}
+
+test "so does one whose tempo or request is damaged" {
+  ending = each("999-20-114-on", "9007199254740993-20-114-on", "260-22-114-on", "260-20-115-on")
+  tab = open_tab("/?wash=cde-1x1-r-{ending}")
+  expect tab.has_text(css(".toast"), "That link is damaged") and tab.value("Song") == "Two climbs"
+  expect request_in(tab) == ("200", "", "", false)
+}
+
+fn request_in(tab: BrowserTab) -> (Text, Text, Text, Bool) {
+  (tempo_in(tab), requested(tab), lengths_in(tab), tab.is_checked("Keep time"))
+}
+
+test "a reload and a link keep the tempo and the request, and play their own routine" {
+  tab = open_timed_request()
+  offer = tab.name_of(css(".reply .strip"))
+  tab.type("Tempo", "260")
+  tab.click("Copy link")
+  (_, some(query)) = (tab.copied() else "").cut('?') else panic("no link was copied")
+  tab.reload()
+  for opened in [tab, open_tab("/?{query}", browser: "friend")] {
+    wait(1s)
+    expect request_in(opened) == ("260", "C F E D", "2 1 1 1", true)
+    expect opened.name_of(css(".reply .strip")) == offer and steps(opened) == "Rinse"
+    expect opened.value("Tempo") == "260"
+  }
+}
+
+test "each change to a request outlasts a reload, finished or not" {
+  set_time_limit(120s)
+  tab = open_timed_request()
+  for control in ["Request pan 4, F", "Keep time", "Keep time", "Pan 1: G", "Shuffle"] {
+    tab.click(control)
+    left = request_in(tab)
+    tab.reload()
+    expect request_in(tab) == left
+  }
+
+  expect lengths_in(tab) == "2 1 1 1"
+  tab.click("Add a pan")
+  tab.reload()
+  expect request_in(tab) == ("200", "", "1 1 1 1 1", true)
+  tab.click("Keep time")
+  expect tab.address() == "/?wash=gdeff-1x2-r"
+}
+
+test "an old link opens at tempo 200, with no request" {
+  tab = open_tab("/?wash=cdeg-1x1-1rar")
+  expect request_in(tab) == ("200", "", "", false) and promised_tune(tab) == "D C G E"
+  expect tab.count(css(".toast")) == 0 and tab.address() == "/?wash=cdeg-1x1-1rar"
 }
 
 test "a routine stops growing at its limit" {

@@ -1,4 +1,4 @@
-import test_tabs { css, open_tab, wait }
+import test_tabs { becomes_true, css, open_tab, wait }
 import ./helpers { pans_in }
 
 with test_tabs
@@ -21,6 +21,22 @@ test "ten pans fit a phone and a tablet, on every tab" {
     expect not tab.overflows_horizontally(css("html"))
       and not tab.overflows_horizontally(css(".panel"))
   }
+}
+
+test "ten lengths, their offer, the tempo and the help fit a phone" {
+  set_time_limit(120s)
+  tab = open_tab("/?wash=cdefgabCDE-1x4-r-480-0543216789-1444444444-on")
+  width = each(320, 390)
+  tab.resize(width, 800)
+  expect becomes_true(10s, () => tab.is_visible("Make room and play it"))
+  expect tab.is_visible("480") and tab.count(css(".lengths select")) == 10
+  for part in ["html", ".panel", ".lengths", ".transport"] {
+    expect not tab.overflows_horizontally(css(part))
+  }
+
+  tab.click("How it works")
+  expect tab.is_visible("Keeping time") and not tab.overflows_horizontally(css("dialog"))
+  expect tab.bounding_box(css("dialog")).width <= F64(width)
 }
 
 test "every tooltip is on a button, or on something whose button has one too" {

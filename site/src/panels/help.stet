@@ -4,6 +4,7 @@ import widgets/dialog { Dialog }
 import widgets/shortcuts
 import ../commands
 import ../rules/kitchen { Move }
+import ../rules/rhythm { max_beats, max_length }
 import ./parts { icon_for, kind_of }
 
 pub view Help(on.close) {
@@ -28,6 +29,17 @@ pub view Help(on.close) {
       "A step that can’t be done, such as stacking on a full stack, is a " <b>"miss"</b>
       ", and you hear a knock. If a whole lap gets no pan out of the hatch or onto the rack, it’s "
       <b>"closing time"</b> ", and the dishwasher clears the sink, the stacks and then the hatch."
+    </p>
+    <h3>"Keeping time"</h3>
+    <p>
+      "Turn on " <b>"Keep time"</b>
+      " to request a rhythm too, and give each note a length of 1 to {max_length} counts. The "
+      <b>"pace"</b>
+      " is how many beats make a count. The page finds the smallest pace that fits the clatter between the notes, and playing the offer sets the tempo to suit it."
+    </p>
+    <p>
+      "A " <b>"lead-in"</b>
+      " before the first note gets pans ready and keeps the repeat in time, so the last note may be held for extra counts. If no cycle of up to {max_beats} beats will do, you’re offered larger stacks."
     </p>
     <h3>"Keys"</h3>
     <shortcuts.Sheet class="keys" commands={commands.all}/>

@@ -75,6 +75,15 @@ class Speaker(unittest.TestCase):
         cycle = "- - E - A - - D - G - C - - C′ - E′ - - A - D′ - G - - - -"
         self.assertEqual(" ".join(heard), f"{cycle} {cycle}")
 
+    def test_ten_pans_keep_the_time_that_was_requested_twice_through(self):
+        address = "/?wash=cdefgabCDE-3x5--60-9508243716-4111111214-on"
+        samples = listen(address, [("click", "Play this routine"), ("wait", 33)])
+        heard = "".join(note_struck(samples, 0.04 + (beat + 0.7) * 0.3) for beat in range(108))
+
+        # At pace 2, the last note has an even number of beats, and at least 8.
+        tune = "E′-------A-C-D′-E-G-F-C′---D-B"
+        self.assertRegex(heard, f"^-+{tune}-------(--)*{tune}")
+
     def test_the_clatter_keeps_time_between_frames(self):
         # A rest with the lap's thump, a stack, a miss, a rest, an unstack and a rinse.
         steps = [("slide", "Tempo", 60), ("click", "Play"), ("wait", 6)]

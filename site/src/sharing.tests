@@ -1,9 +1,11 @@
 import test_tabs { BrowserTab, css, open_tab, wait }
+import ./audio/listening { concert_pitches, samples_in, strength }
 import ./audio/speaker { Speaker }
 import ./helpers {
   Silent, lengths_in, open_timed_request, pans_in, promised_tune, requested, steps, tempo_in,
   write_routine,
 }
+import ./rules/notes { Note }
 
 with test_tabs, Speaker = Silent {}
 
@@ -160,6 +162,30 @@ test "the sound is saved at the chosen tempo" {
 
   // Two cycles of four beats take a second, and the last note has 2.5 more to die away.
   expect file.name == "pan-stacks.wav" and file.body.size == 44 + 2 * 154_350
+}
+
+test "the saved sound of Twinkle keeps its time, twice through" {
+  set_time_limit(120s)
+  tab = open_tab("/?wash=gccaagg-1x2--200-1205346-1111112-on")
+  tab.click("Request a tune")
+  wait(1s)
+  tab.click("Play this routine")
+  tab.click("Save sound")
+  wait(1s)
+  [file] = tab.downloads() else panic("there isn't just one file")
+
+  // At tempo 300 a beat has 8,820 samples. A note is struck if it's suddenly much stronger.
+  samples = samples_in(file.body)
+  var heard = ""
+  for beat in 1..48 {
+    (before, after) = (samples[beat * 8820 - 4000..][..4000], samples[beat * 8820..][..4000])
+    struck =
+      concert_pitches.find_where(pitch => strength(after, pitch) - strength(before, pitch) > 2000.0)
+    heard.add(if struck is some(note) { Note.all[note].label } else { "-" })
+  }
+
+  // This leaves out the one beat of lead-in.
+  expect heard == "C--C--G--G--A--A--G-----C--C--G--G--A--A--G----"
 }
 
 test "a recording that would be enormous is refused" {

@@ -5,6 +5,10 @@ import ./synth { sample_rate }
 // The ten notes' frequencies, from a printed table.
 pub const concert_pitches = [261.6, 293.7, 329.6, 349.2, 392.0, 440.0, 493.9, 523.3, 587.3, 659.3]
 
+pub fn samples_in(file: [u8]) -> List<F64> {
+  file[44..].chunks(2).map(pair => F64(i16.wrap(pair.le16(0) else panic("half a sample"))))
+}
+
 // The amplitude of one frequency in the samples.
 pub fn strength(samples: [F64], frequency: F64) -> F64 {
   var along = 0.0, across = 0.0

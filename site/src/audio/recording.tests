@@ -1,15 +1,11 @@
 import ../rules/kitchen { Layout }
-import ./listening { loudest_note }
+import ./listening { loudest_note, samples_in }
 
 // This takes 8 beats, and rings D, C, G and E on beats 1, 3, 5 and 7. With its breath, it's 12.
 const swap = Setup {
   melody: [:c, :d, :e, :g],
   layout: Layout { stack_count: 1, height: 1 },
   routine: [:stack(:one), :rinse, :unstack(:one), :rinse],
-}
-
-fn samples_in(file: [u8]) -> List<F64> {
-  file[44..].chunks(2).map(pair => F64(i16.wrap(pair.le16(0) else panic("half a sample"))))
 }
 
 test "the recording has the tune twice through, on the beat" {

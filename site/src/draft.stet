@@ -14,5 +14,5 @@ pub fn Draft.is_blank(self) -> Bool { @picks.is_empty() and @lengths.all(length 
 pub fn Draft.fits(self, pan_count: PanCount) -> Bool {
   @lengths.size == pan_count
     and @picks.all(pan => 0 <= pan < pan_count)
-    and Set.of(@picks).size == @picks.size
+    and @picks.all(pan => @picks.count(other => other == pan) == 1)
 }

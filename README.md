@@ -33,7 +33,8 @@ has up to 120 steps and repeats until every pan is racked.
 - **Journeys** charts each pan's way through the stacks. Drag on it to wind the cycle.
 - **Copy link** shares the melody, stacks, routine, tempo and request, and **Save sound** downloads
   two cycles as a WAV file, of up to five minutes.
-- **How it works** lists the keys. While the list of songs has the focus, it takes them for itself.
+- **How it works** lists the keys. While the list of songs or a length has the focus, it takes them
+  for itself. A length is set by the arrows, or by typing 1 to 4.
 
 ## Keeping time
 
@@ -68,6 +69,8 @@ and Redo don't restore a request or a tempo.
   offer is the shortest loop if there's one of up to 11, 8 or 7 steps, for one, two or three stacks.
   A longer offer may not be the shortest.
 - The 120 beats of a cycle that keeps time include its lead-in, but not the breath after it.
+- The lengths are hidden while Keep time is off. The eraser still sets them back.
+- A link with a ticket's melody and stacks opens at Chef's tickets, even if it has a request.
 - A change while it plays starts the cycle again. While it's paused, a new step is acted out.
 - The melody, stacks, routine, tempo and request are kept in the page's address, and nowhere else, so
   a reload keeps them. After over 20 changes in quick succession, the address can be up to 0.4 s
@@ -100,8 +103,13 @@ and Redo don't restore a request or a tempo.
 - **An offered routine rings exactly the requested notes, in order,** by its own steps and without
   closing time. The searches aren't proved. This rule is checked on every call, by washing the
   routine through, and what's proved is that nothing can become an offer without passing that check.
-- An offer is for the melody and tune that the search was given, on the same stacks or, if it says
-  that those won't do, on larger ones. A variation keeps the melody and stacks that it was given.
+- **With Keep time on, an offer keeps time at its stated pace,** by the three rules above, and every
+  note falls on a count however many cycles go by. This too is checked on every call, and what's
+  proved is that no offer gets past the check. The length of the breath is only tested.
+- An offer is for the melody, tune and lengths that the search was given, on the same stacks or, if
+  it says that those won't do, on larger ones. It only blames the rhythm if one was asked for. A
+  variation keeps the melody and stacks that it was given.
+- A link that's accepted requests only the melody's pans, none twice, and has a length for each place.
 - A beat's sounds include a note just when a pan reaches the rack, and it's that pan's note. The
   clatter is only tested.
 
@@ -117,12 +125,18 @@ and Redo don't restore a request or a tempo.
 - That "can't be done" is true, and the note that it sticks at. Both are compared with a slow model
   on all 15 sizes of stacks, for every order of two melodies of seven pans, and for thousands of
   orders of ten. One stack is also compared with the known counts of its tunes.
+- That the pace is the smallest, and that "the rhythm is the trouble" is true. A slow model tries
+  every move on every beat. It's compared for up to six pans on all 15 sizes, for seven on crowded
+  stacks, and for hundreds of tunes of ten on small ones. There the lead-in is the shortest, or within
+  four beats of it on three stacks of four or five. The model is too slow for ten pans on large stacks.
+- That the usual offer stands if it keeps time, and that playing an offer sets the tempo.
 - That the larger stacks on offer are the smallest that will do, and that a routine that's found
   fits in 120 steps. If one didn't, the search would panic and offer nothing.
 - That an offer is the shortest loop, up to 11, 8 or 7 steps. A second slow model tries every routine
   of those lengths, on two melodies and all 15 sizes, and some tunes of each length are requested.
   It also checks the variations' routines, and every routine up to each ticket's par.
-- That the page asks the search about the tune that it shows, and withdraws an offer that's stale.
+- That the page asks the search about the tune and lengths that it shows, and withdraws an offer
+  that's stale.
 - That the notes heard are the pans seen to be racked, through any jumps, changes and mutes.
 - That the real speaker sounds each note, at its pitch and on its beat, with the clatter and without
   clipping. test/listen.py renders the built page's Web Audio in Chromium, on a clock of its own,
@@ -135,14 +149,16 @@ It's all in site/src, apart from the script in test/ that listens to the built p
 
 | | |
 |-|-|
-| rules/ | The kitchen, a cycle and an offer, with their claims |
+| rules/ | The kitchen, a cycle, a rhythm and an offer, with their claims |
 | search/ | The searches for routines and variations, which run in a worker |
 | audio/ | The synthesizer, the speaker and the WAV file |
 | playhead | The place in the cycle, and how a frame moves it on, with its claims |
+| draft, link, address | A request, the code that a link holds, and what the page starts with |
 | bench, player, request, scores, sharing | The page's state |
 | scene/, panels/, app | The picture and the controls |
 
 The page uses Stet's look, icons, extra/sortable, extra/undo, tabs, dialog, toasts, tooltips and
 shortcuts. It leaves two parts that might have fitted. A request is tapped in, and not ordered with
 extra/sortable, so that each note is heard as it's chosen. The melody's grid isn't an
-extra/data_table, since it's a set of radio buttons, with nothing to sort or filter.
+extra/data_table, since it's a set of radio buttons, with nothing to sort or filter. The switch
+and the lengths are the browser's own controls.

@@ -58,30 +58,12 @@ pub proof fn stays_on_the_count(offer: Offer, rhythm: Rhythm, cycles: Size, note
   decreases (cycles, note)
 
   keeps_time(offer, rhythm)
-  spec round = loop_length(beats.size)
   spec last = rhythm.lengths.size - 1
   if note > 0 {
     stays_on_the_count(offer, rhythm, cycles, note - 1)
-    counts_add_up(
-      cycles * round + rings[note - 1] - rings[0],
-      rhythm.lengths[note - 1],
-      rhythm.pace,
-    )
   } else if cycles > 0 {
     stays_on_the_count(offer, rhythm, cycles - 1, last)
-    counts_add_up(
-      (cycles - 1) * round + rings[last] - rings[0],
-      (round + rings[0] - rings[last]) / rhythm.pace,
-      rhythm.pace,
-    )
   }
-}
-
-proof fn counts_add_up(beats: Int, counts: Int, pace: Int) {
-  require pace > 0 and beats % pace == 0
-  claim (beats + counts * pace) % pace == 0
-
-  prove beats + counts * pace == (beats / pace + counts) * pace
 }
 
 // Whoever plays an offer hears their tune, and sees no move but the offered steps, in turn.

@@ -57,6 +57,28 @@ so does the switch. The eraser empties the request and sets them back to 1. Any 
 of pans does the same. Other changes of melody keep the request, each pan with its new note. Undo
 and Redo don't restore a request or a tempo.
 
+## Changing it while it plays
+
+The cycle carries on through retuning a pan, changing Stacks or Height, adding, removing or moving
+a step, and Undo and Redo. Every beat falls just when it would have. A pan that's in the air lands
+on time, and rings its new note if it was retuned. The cycle starts again if you change the number
+of pans, by Undo and Redo too, choose a song, press Clear, or take an offer, a variation or a ticket.
+
+**A change never moves a pan,** since that could rack one twice in a cycle, or not at all.
+
+- If the new stacks and routine would have brought every pan to where it is by this beat, the
+  dishwasher simply goes on in their cycle.
+- Otherwise what's done stays done, and he finishes this cycle from where the pans are. He goes on
+  with the step that was coming next, or with the same step number if the routine changed on both
+  sides of him. If it was closing time, he goes back to step 1. Closing time then takes a whole lap
+  of the new routine that gets nowhere.
+- Rings and Journeys always show the new cycle from its start, so until this one is over they can
+  differ from what's heard. The line on Journeys is dashed meanwhile. Dragging on it, or stepping
+  back past the change, jumps into the cycle that it shows.
+- **One change can't be carried through.** If the stacks are lowered below the pans that are on one,
+  or a stack is removed with pans on it, the cycle starts again, since stacks never exceed their
+  height and only a top pan can move. A pan in the air counts as being where it will land.
+
 ## Choices that the brief left open
 
 - A step that can't be done is a *miss*. It moves nothing, takes its beat, and sounds as a knock.
@@ -71,7 +93,8 @@ and Redo don't restore a request or a tempo.
 - The 120 beats of a cycle that keeps time include its lead-in, but not the breath after it.
 - The lengths are hidden while Keep time is off. The eraser still sets them back.
 - A link with a ticket's melody and stacks opens at Chef's tickets, even if it has a request.
-- A change while it plays starts the cycle again. While it's paused, a new step is acted out.
+- Most changes let a cycle that's playing carry on, as above. While it's paused, a new step is acted
+  out, removing a step goes to its place in the first lap, and other changes go back to the start.
 - The melody, stacks, routine, tempo and request are kept in the page's address, and nowhere else, so
   a reload keeps them. After over 20 changes in quick succession, the address can be up to 0.4 s
   behind. An old link opens at tempo 200, with no request. If any part of a link can't be read, it's
@@ -84,7 +107,8 @@ and Redo don't restore a request or a tempo.
 - If the sound device stalls, the picture goes on, and only the latest beat is heard when it's back.
   So a device that's slow to wake can miss the first notes.
 - A beat's sounds are timed as it begins. So a new tempo, or unmuting, starts with the next beat.
-  Muting, a change or a jump silences the pan that's in the air, and one that has rung dies away.
+  Muting, starting again or a jump silences the pan that's in the air, and one that has rung dies
+  away.
 
 ## The rules, and how they're kept
 

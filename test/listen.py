@@ -30,6 +30,10 @@ def peak(samples):
     return max(map(abs, samples), default=0.0)
 
 
+def difference(samples, others):
+    return peak(one - other for one, other in zip(samples, others, strict=True))
+
+
 def strength(samples, pitch):
     turn = 2j * cmath.pi * pitch / RATE
     total = sum(sample * cmath.exp(turn * i) for i, sample in enumerate(samples))
@@ -104,6 +108,24 @@ class Speaker(unittest.TestCase):
         for button in ["Mute", "Step back"]:
             steps = [("slide", "Tempo", 60), ("click", "Play"), ("wait", 0.4), ("click", button)]
             self.assertEqual(peak(listen("/?wash=a-1x1-r", steps + [("wait", 0.6)])), 0.0, button)
+
+    def test_a_pan_that_is_retuned_in_the_air_rings_only_its_new_note_on_time(self):
+        # The B that sounds as it's chosen hides the second one's attack. So this compares the whole
+        # sound with a melody that had the B all along, where a B is chosen for a later pan.
+        start = [("slide", "Tempo", 60), ("click", "Play"), ("wait", 1.2)]
+        retuned = listen("/?wash=cdefgc-1x2-r", start + [("click", "Pan 2: B"), ("wait", 3.6)])
+        expected = listen("/?wash=cbefgc-1x2-r", start + [("click", "Pan 6: B"), ("wait", 3.6)])
+        self.assertLess(difference(retuned, expected), 0.001)
+        self.assertEqual([note_struck(retuned, time) for time in [0.74, 1.2, 2.74]], list("CBE"))
+
+    def test_a_pan_that_lands_between_a_frame_and_its_retuning_rings_once(self):
+        # The C lands at 0.74 s. The new note is only heard as it's chosen, as on a paused page.
+        start = [("slide", "Tempo", 60), ("click", "Play"), ("wait", 0.72), ("lag", 0.03)]
+        end = [("click", "Pan 1: A"), ("wait", 0.6)]
+        playing = listen("/?wash=c-1x1-r", start + end)
+        paused = listen("/?wash=c-1x1-r", start + [("click", "Pause")] + end)
+        self.assertEqual(notes_in(part(playing, 0.76, 0.5)), ["C", "A"])
+        self.assertLess(difference(playing, paused), 0.001)
 
     def test_notes_do_not_pile_up_while_the_audio_clock_is_stopped(self):
         steps = [("click", "Play"), ("stall", 1.4), ("click", "Pause"), ("wait", 1)]

@@ -1,6 +1,6 @@
 // The setup that's being worked on, and each way to change it.
 import extra/undo { History }
-import ./rules/notes { Melody }
+import ./rules/notes { Melody, Note }
 import ./address
 import ./player
 import ./request
@@ -75,6 +75,13 @@ pub fn remove_step(index: Int) {
 }
 
 pub fn set_routine(routine: Routine) { load(Setup { ..@current, routine }) }
+
+pub fn tune_pan(pan: Int, note: Note) {
+  var setup = copy @current
+  setup.melody[pan] = note
+  change_to(setup)
+  if player.is_looping { player.carry_on() } else { player.go_to(0) }
+}
 
 pub fn set_melody(melody: Melody) { load(Setup { ..@current, melody }) }
 

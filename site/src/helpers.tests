@@ -2,6 +2,7 @@
 import test_tabs { BrowserTab, css, open_tab, wait }
 import ./audio/sounds { Sound }
 import ./audio/speaker { Speaker }
+import ./rules/notes { Note, spell }
 
 // The notes of the pans that are drawn in one part of the picture, such as ".rack".
 pub fn pans_in(tab: BrowserTab, place: Str) -> Text { tab.texts(css("{place} .pan")).join(" ") }
@@ -28,7 +29,35 @@ pub Silent is Speaker {
   fn play_at(self, _sound: Sound, _time: F64) {}
 
   fn call_off_after(self, _time: F64) {}
+
+  fn retune_after(self, _time: F64, _note: Note) {}
 }
+
+// The sounds that weren't called off, as they were last tuned, in the order that they're due. That
+// needn't be the order that they were sent in.
+pub fn timed_sounds() -> List<(F64, Sound)> {
+  (call_offs, retunings) = (Speaker.call_off_after.calls, Speaker.retune_after.calls)
+  var kept = List<(F64, Sound)>()
+  for sent in Speaker.play_at.calls {
+    (time, sound) = (sent.args.time, sent.args.sound)
+    if call_offs.any(off => off.start_index > sent.start_index and time > off.args.time) {
+      continue
+    }
+
+    retuning =
+      retunings.last_where(call => call.start_index > sent.start_index and time > call.args.time)
+    is_ring = sound is :ring(_)
+    kept.push(
+      (time, if is_ring and retuning is some(call) { :ring(call.args.note) } else { sound })
+    )
+  }
+
+  kept.sorted_by(entry => entry.0)
+}
+
+pub fn heard() -> List<Sound> { timed_sounds().map(entry => entry.1) }
+
+pub fn notes_heard() -> Text { spell(heard().filter_map(sound => sound.note())) }
 
 pub fn requested(tab: BrowserTab) -> Text { tab.texts(css(".wanted .dot")).join(" ") }
 

@@ -75,6 +75,14 @@ pub fn go_to(beat: Int) {
   if not @is_looping { @motion = :stopped }
 }
 
+// Goes on from the same moment with the bench's new melody. The sounds of the beat that's under way
+// have been sent already, so a pan that's on its way to the rack may need another note.
+pub fn carry_on() {
+  if @latest_beat?.outcome.ringing() is some(pan) {
+    Speaker.retune_after(@moved_at, bench.current.melody[pan])
+  }
+}
+
 // Plays just this beat.
 pub fn play_beat(beat: Int) {
   Speaker.wake()

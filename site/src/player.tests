@@ -1,7 +1,5 @@
 import test_tabs { becomes_true, css, open_tab, role, wait }
-import ./helpers { Silent, pans_in }
-import ./rules/notes { spell }
-import ./audio/sounds { Sound }
+import ./helpers { Silent, heard, notes_heard, pans_in }
 
 with test_tabs, Speaker = Silent {}
 
@@ -69,19 +67,6 @@ test "the tempo sets how fast the pans are racked" {
   wait(500ms)
   expect pans_in(tab, ".rack") == "E"
 }
-
-// The sounds that weren't called off, in the order that they're due. That needn't be the order that
-// they were sent in.
-fn heard() -> List<Sound> {
-  call_offs = Speaker.call_off_after.calls
-  kept = Speaker.play_at.calls.filter(sent => {
-    not call_offs.any(off => off.start_index > sent.start_index and sent.args.time > off.args.time)
-  })
-
-  kept.sorted_by(call => call.args.time).map(call => call.args.sound)
-}
-
-fn notes_heard() -> Text { spell(heard().filter_map(sound => sound.note())) }
 
 test "the notes are heard in the rack's order, once in each cycle, with the routine's clatter" {
   tab = open_tab("/")

@@ -62,6 +62,11 @@ async function control(label) {
 const steps = {
   wait,
   stall: seconds => wait(seconds, true),
+  // The sound goes on, and the next frame is late.
+  async lag(seconds) {
+    now += 1000 * seconds
+    await audio.renderUntilNow()
+  },
   async click(label) { (await control(label)).click() },
   async slide(label, value) {
     const slider = await control(label)

@@ -1,5 +1,6 @@
 // Sends sounds to the browser's Web Audio. It's behind a port, so that tests can listen in.
 import browser
+import ../rules/notes { Note }
 import ./sounds { Sound }
 import ./synth { render, room_echo, sample_rate }
 
@@ -13,6 +14,9 @@ pub port Speaker {
 
   // Takes back the sounds that were sent for later than this. One that has begun rings on.
   call_off_after(time: F64)
+
+  // Gives this note to a ring that was sent for later than this, unless it has begun.
+  retune_after(time: F64, note: Note)
 }
 
 // Two beats that are closer than this, in seconds, are heard as one.
@@ -21,7 +25,7 @@ const closest_beats = 0.03
 data Rig { context: AudioContext, input: GainNode }
 
 // A sound that was sent ahead, with its time on the frame clock and on the audio clock.
-data Booking { source: AudioBufferSourceNode, time: F64, when: F64 }
+data Booking { sound: Sound, source: AudioBufferSourceNode, time: F64, when: F64 }
 
 var rig: Rig? = none
 var bookings = List<Booking>()
@@ -40,6 +44,8 @@ pub WebAudio is Speaker {
   fn play_at(self, sound: Sound, time: F64) { book(sound, time) }
 
   fn call_off_after(self, time: F64) { call_off(booking => booking.time > time) }
+
+  fn retune_after(self, time: F64, note: Note) { retune(time, note) }
 }
 
 fn wake_rig() {
@@ -84,7 +90,20 @@ fn book(sound: Sound, time: F64) {
   // While the audio clock is stopped, every beat gets the same time on it. Each takes the place of
   // the one before, or they'd all sound together when it started again.
   call_off(booking => booking.time < time and booking.when > when - closest_beats)
-  if start(sound, when) is some(source) { @bookings.push(Booking { source, time, when }) }
+  if start(sound, when) is some(source) { @bookings.push(Booking { sound, source, time, when }) }
+}
+
+// A pan can land between the last frame and the change. Only the audio clock can tell, and then it
+// mustn't ring again.
+fn retune(time: F64, note: Note) {
+  now = @rig?.context.current_time else return
+  for edit booking in @bookings {
+    if booking.time > time and booking.when > now and booking.sound is :ring(was) and was != note {
+      booking.source.stop()
+      booking.sound = :ring(note)
+      booking.source = start(booking.sound, booking.when) else panic("a booking has a rig")
+    }
+  }
 }
 
 // A sound that has begun is no longer a booking, and is left to ring.

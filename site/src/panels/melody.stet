@@ -17,7 +17,7 @@ fn choose_song(title: Str) {
 }
 
 fn tune_pan(pan: Int, note: Note) {
-  bench.set_melody(List.filled_by(@melody.size, i => if i == pan { note } else { @melody[i] }))
+  bench.tune_pan(pan, note)
   player.ring(note)
 }
 

@@ -26,7 +26,12 @@ table excuse(snag: Snag) -> Str {
 
 // What happens on a beat, as in "Step 3: E is rinsed, and rings."
 pub fn narrate(beat: Beat, melody: [Note]) -> Text {
-  cue = if beat.cue is :step(index) { "Step {index + 1}" } else { "Closing time" }
+  cue = match beat.cue {
+    :step(index) => "Step {index + 1}"
+    :closing => "Closing time"
+    :outdated(_) => "The old step"
+  }
+
   match beat.outcome {
     :rested => "{cue}: a rest."
     :missed(snag) => "{cue} misses: {excuse(snag)}."

@@ -3,25 +3,44 @@ import ./kitchen {
   Carry, Kitchen, Layout, Move, Outcome, Pan, PanCount, Stack, all_racked, is_outcome_of, is_step,
 }
 
-// What called for a move: a step of the routine, or the clearing up at closing time.
-pub type Cue = step(index: Int) | closing
+// What called for a move: a step of the routine, or the clearing up at closing time. A change can
+// leave the cue of the beat that's under way outdated, and then that says which step comes next.
+pub type Cue = step(index: Int) | closing | outdated(next_step: Int)
 
 pub data Beat { cue: Cue, move: Move, outcome: Outcome, after: Kitchen }
 
-pub type Cycle { start: Kitchen, pub readonly routine: List<Move>, pub readonly beats: List<Beat> }
-  claim @start.next_pan == 0
+pub type Cycle {
+  start: Kitchen,
+  pub readonly routine: List<Move>,
+  pub readonly beats: List<Beat>,
+  // The beats before this one had begun when the stacks or the routine changed. They kept the rules
+  // below by the stacks and the routine of their own time. It's 0 for a cycle from `wash`.
+  pub readonly resumed_at: Size = 0,
+}
+  claim @start.next_pan == 0 and @resumed_at <= @beats.size
   // From one beat to the next at most one pan moves, and nothing was on top of it.
-  claim every i, beat in @beats {
-    is_step(if i == 0 { @start } else { @beats[i - 1].after }, beat.outcome, beat.after)
+  claim every i in @resumed_at..@beats.size {
+    is_step(if i == 0 { @start } else { @beats[i - 1].after }, @beats[i].outcome, @beats[i].after)
   }
   // What happens on a beat is what its move calls for.
-  claim every i, beat in @beats {
-    is_outcome_of(if i == 0 { @start } else { @beats[i - 1].after }, beat.move, beat.outcome)
+  claim every i in @resumed_at..@beats.size {
+    is_outcome_of(
+      if i == 0 { @start } else { @beats[i - 1].after },
+      @beats[i].move,
+      @beats[i].outcome,
+    )
   }
   // Each beat has the cue that's due, and the move that goes with that cue.
-  claim every i, beat in @beats { beat.cue == cue_due(@routine.size, @beats[..i]) }
-  claim every i, beat in @beats {
-    is_move_for(beat.cue, beat.move, @routine, if i == 0 { @start } else { @beats[i - 1].after })
+  claim every i in @resumed_at..@beats.size {
+    @beats[i].cue == cue_due(@routine.size, @beats[..i], @resumed_at)
+  }
+  claim every i in @resumed_at..@beats.size {
+    is_move_for(
+      @beats[i].cue,
+      @beats[i].move,
+      @routine,
+      if i == 0 { @start } else { @beats[i - 1].after },
+    )
   }
   // No beat comes after the one that racks the last pan.
   claim every i in 1..@beats.size { not @beats[i - 1].after.is_done() }
@@ -31,13 +50,18 @@ pub type Cycle { start: Kitchen, pub readonly routine: List<Move>, pub readonly 
 pub spec fn rung(beats: [Beat]) -> [Pan] { beats.filter_map(beat => beat.outcome.ringing()) }
 
 // The steps come in turn. After the last comes the first again, unless that whole lap got no pan
-// out of the hatch or onto the rack. Then it's closing time, for the rest of the cycle.
-spec fn cue_due(step_count: Int, played: [Beat]) -> Cue {
+// out of the hatch or onto the rack. Then it's closing time, for the rest of the cycle. A lap that
+// began before a change isn't a whole one.
+spec fn cue_due(step_count: Int, played: [Beat], resumed_at: Int) -> Cue {
   if step_count == 0 { return :closing }
   last = played.last() else return :step(0)
-  :step(index) = last.cue else return :closing
-  if index + 1 < step_count { return :step(index + 1) }
+  match last.cue {
+    :step(index) => if index + 1 < step_count { return :step(index + 1) }
+    :outdated(next_step) => if next_step < step_count { return :step(next_step) }
+    :closing => return :closing
+  }
 
+  if played.size - step_count < resumed_at { return :step(0) }
   lap = played[max(played.size - step_count, 0)..]
   if lap.any(beat => gets_somewhere(beat.outcome)) { :step(0) } else { :closing }
 }
@@ -50,6 +74,7 @@ spec fn is_move_for(cue: Cue, move: Move, routine: [Move], before: Kitchen) -> B
   match cue {
     :step(index) => routine.get(index) == some(move)
     :closing => is_clearing(before, move)
+    :outdated(_) => false
   }
 }
 
@@ -82,8 +107,10 @@ pub fn Cycle.carry_at(self, beat: Int) -> Carry? {
 // Whether the routine left pans for the dishwasher to clear up.
 pub fn Cycle.needs_closing(self) -> Bool { @beats.any(beat => beat.cue == :closing) }
 
-// Said another way, a cycle is nothing but its routine, over and over, until closing time.
+// Said another way, an unchanged cycle is nothing but its routine, over and over, until closing
+// time.
 pub proof fn goes_round(cycle: Cycle, beat: Int) {
+  require cycle.resumed_at == 0
   require 0 <= beat < cycle.beats.size and cycle.beats[beat].cue != :closing
   claim cycle.routine.size > 0 and cycle.beats[beat].cue == :step(beat % cycle.routine.size)
   claim cycle.beats[beat].move == cycle.routine[beat % cycle.routine.size]
@@ -96,7 +123,7 @@ pub proof fn goes_round(cycle: Cycle, beat: Int) {
 pub fn wash(layout: Layout, pan_count: PanCount, routine: [Move]) -> Cycle {
   claim terminates
   claim result.end().layout == layout and result.end().pan_count == pan_count
-  claim result.routine == routine
+  claim result.routine == routine and result.resumed_at == 0
 
   // Whatever the routine, each pan rings exactly once, and nothing else does.
   claim every pan: Pan {
@@ -104,23 +131,80 @@ pub fn wash(layout: Layout, pan_count: PanCount, routine: [Move]) -> Cycle {
   }
 
   var cycle = Cycle { start: Kitchen(layout, pan_count), routine, beats: [] }
-  loop {
-    // Another lap only begins when one is due.
-    invariant cycle.is_between_laps()
-    decreases cycle.end().work_left()
-
-    work_before = cycle.end().work_left()
-    cycle.play_lap()
-    if cycle.end().work_left() >= work_before { break }
-  }
-
-  cycle.clear_up()
+  cycle.play_out()
   proof all_racked(cycle.end())
   cycle
 }
 
+// The cycle to go on in, if the stacks and the routine become these once `begun` beats have begun.
+// It's none if the new stacks can't hold the pans that are stacked.
+pub fn Cycle.carry_on(self, begun: Size, layout: Layout, routine: [Move]) -> Cycle? {
+  played = min(begun, @beats.size)
+  kitchen = try @kitchen_after(played).refitted(layout)
+  fresh = wash(layout, kitchen.pan_count, routine)
+  if played == 0 { return fresh }
+  if fresh.kitchen_after(played) == kitchen
+      and fresh.carry_at(played - 1) == @carry_at(played - 1) {
+    return fresh
+  }
+
+  // The new routine has the pans elsewhere by now, so its own cycle could ring one twice, or never.
+  var beats: List<Beat> = @beats[..played]
+  edit last = beats[played - 1]
+  next_step = next_step_in(routine, @routine, last.cue)
+  is_in_routine = next_step > 0 and routine[next_step - 1] == last.move
+  last.cue = if is_in_routine { :step(next_step - 1) } else { :outdated(next_step) }
+  last.after = kitchen
+
+  var cycle = Cycle { start: @start, routine, beats, resumed_at: played }
+  for index in next_step..routine.size {
+    if cycle.end().is_done() { break }
+    cycle.play(:step(index), routine[index])
+  }
+
+  cycle.play_out()
+  cycle
+}
+
+// Finds the step that was to follow this cue in the routine that it's been changed to. At the end
+// of a lap, that's the routine's size.
+fn next_step_in(routine: [Move], old_routine: [Move], cue: Cue) -> Size {
+  next = match cue {
+    :step(index) => index + 1
+    :outdated(next_step) => next_step
+    :closing => 0
+  }
+
+  (behind, ahead) = (old_routine[..next], old_routine[next..])
+  if not routine.starts_with(behind) and routine.ends_with(ahead) {
+    routine.size - ahead.size
+  } else {
+    min(next, routine.size)
+  }
+}
+
+fn Cycle.play_out(edit self) {
+  proved require @is_between_laps()
+  claim terminates
+  claim @end().is_done()
+  claim @end().layout == old @end().layout and @end().pan_count == old @end().pan_count
+  claim @routine == old @routine
+
+  loop {
+    // Another lap only begins when one is due.
+    invariant @is_between_laps()
+    decreases @end().work_left()
+
+    work_before = @end().work_left()
+    @play_lap()
+    if @end().work_left() >= work_before { break }
+  }
+
+  @clear_up()
+}
+
 spec fn Cycle.is_due(self, cue: Cue) -> Bool {
-  @end().is_done() or cue_due(@routine.size, @beats) == cue
+  @end().is_done() or cue_due(@routine.size, @beats, @resumed_at) == cue
 }
 
 spec fn Cycle.is_between_laps(self) -> Bool { @routine.is_empty() or @is_due(:step(0)) }

@@ -75,6 +75,39 @@ pub fn Kitchen.new(layout: Layout, pan_count: PanCount) -> Kitchen {
 
 pub fn Kitchen.is_done(self) -> Bool { @rack.size == @pan_count }
 
+// The pans on a stack, from the bottom up. A stack that isn't there has none.
+pub fn Kitchen.pile(self, stack: Stack) -> [Pan] {
+  if @layout.has(stack) { @stacks[Int(stack)] } else { [] }
+}
+
+// The same pans in the same places, on other stacks. It's none if those can't hold them.
+pub fn Kitchen.refitted(self, layout: Layout) -> Kitchen? {
+  claim (result is not none) == @fits(layout)
+  claim if result is some(kitchen) { kitchen.layout == layout and has_same_pans(self, kitchen) }
+
+  var stacks = List<List<Pan>>()
+  for stack in Stack.all {
+    room = if layout.has(stack) { layout.height } else { 0 }
+    if @pile(stack).size > room { return none }
+    if layout.has(stack) { stacks.push(@pile(stack)) }
+  }
+
+  Kitchen { ..self, layout, stacks }
+}
+
+pub spec fn Kitchen.fits(self, layout: Layout) -> Bool {
+  every i, pile in @stacks {
+    pile.is_empty() or (i < layout.stack_count and pile.size <= layout.height)
+  }
+}
+
+// Whether every pan is in the same place in both, whatever the size of their stacks.
+pub spec fn has_same_pans(one: Kitchen, other: Kitchen) -> Bool {
+  (one.pan_count, one.next_pan, one.sink) == (other.pan_count, other.next_pan, other.sink)
+    and one.rack == other.rack
+    and every stack: Stack { one.pile(stack) == other.pile(stack) }
+}
+
 // A full rack has each pan once, since there can't be any left elsewhere.
 pub proof fn all_racked(kitchen: Kitchen) {
   require kitchen.is_done()

@@ -11,7 +11,7 @@ pub type Routine = List<Move> where it.size <= max_steps
 pub data Setup { melody: Melody, layout: Layout, routine: Routine }
 
 pub fn Setup.cycle(self) -> Cycle {
-  claim result.routine == @routine
+  claim result.routine == @routine and result.resumed_at == 0
   claim result.end().layout == @layout and result.end().pan_count == @melody.size
 
   wash(@layout, @melody.size, @routine)

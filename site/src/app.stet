@@ -62,7 +62,7 @@ view Masthead() {
 
 view Stage() {
   <div class="stage">
-    <Scene melody={bench.current.melody} cycle={bench.washed} position={player.position}/>
+    <Scene melody={bench.current.melody} cycle={player.cycle} position={player.position}/>
     <Transport/>
   </div>
 }

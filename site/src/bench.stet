@@ -28,10 +28,16 @@ fn fit_request(pans_before: Int) {
   if @current.melody.size != pans_before { request.start_over() }
 }
 
-// A change makes a different cycle, which is played from its start.
+// A fresh piece of work is played from its start.
 pub fn load(setup: Setup) {
   change_to(setup)
   player.go_to(0)
+}
+
+// A cycle that's playing carries on through a change like this, if it can.
+fn tinker(setup: Setup) {
+  change_to(setup)
+  player.follow_change()
 }
 
 pub fn perform(setup: Setup) {
@@ -41,13 +47,13 @@ pub fn perform(setup: Setup) {
 
 pub fn undo() {
   pan_count = @current.melody.size
-  if @history.undo(edit @current) { player.go_to(0) }
+  if @history.undo(edit @current) { player.follow_change() }
   fit_request(pan_count)
 }
 
 pub fn redo() {
   pan_count = @current.melody.size
-  if @history.redo(edit @current) { player.go_to(0) }
+  if @history.redo(edit @current) { player.follow_change() }
   fit_request(pan_count)
 }
 
@@ -55,7 +61,7 @@ pub fn redo() {
 pub fn add_step(move: Move) {
   routine = Routine.of(@current.routine + [move]) else return
   change_to(Setup { ..@current, routine })
-  if player.is_looping { player.go_to(0) } else { act_out(routine.size - 1) }
+  if player.is_looping { player.follow_change() } else { act_out(routine.size - 1) }
 }
 
 fn act_out(step: Int) {
@@ -74,15 +80,16 @@ pub fn remove_step(index: Int) {
   if not player.is_looping { player.go_to(index) }
 }
 
-pub fn set_routine(routine: Routine) { load(Setup { ..@current, routine }) }
+pub fn set_routine(routine: Routine) { tinker(Setup { ..@current, routine }) }
+
+pub fn clear_routine() { load(Setup { ..@current, routine: [] }) }
 
 pub fn tune_pan(pan: Int, note: Note) {
   var setup = copy @current
   setup.melody[pan] = note
-  change_to(setup)
-  if player.is_looping { player.carry_on() } else { player.go_to(0) }
+  tinker(setup)
 }
 
 pub fn set_melody(melody: Melody) { load(Setup { ..@current, melody }) }
 
-pub fn set_layout(layout: Layout) { load(Setup { ..@current, layout }) }
+pub fn set_layout(layout: Layout) { tinker(Setup { ..@current, layout }) }

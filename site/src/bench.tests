@@ -1,7 +1,7 @@
 // Changes that are made while the cycle plays.
-import test_tabs { BrowserTab, open_tab, wait }
+import test_tabs { BrowserTab, becomes_true, css, open_tab, wait }
 import ./audio/speaker { Speaker }
-import ./helpers { Silent, notes_heard, pans_in, promised_tune, timed_sounds }
+import ./helpers { Silent, notes_heard, pans_in, promised_tune, steps, timed_sounds }
 
 with test_tabs, Speaker = Silent {}
 
@@ -77,4 +77,158 @@ test "adding a pan starts the cycle again, and so does retuning one while it's p
   tab.click("Pan 1: D")
   wait(3s)
   expect pans_in(tab, ".hatch") == "D D E F G G" and tab.is_visible("Play")
+}
+
+fn lit_step(tab: BrowserTab) -> Text { tab.texts(css("[aria-current=step]")).join(", ") }
+
+test "a step that's added is played when he comes to it" {
+  tab = play("cdef-1x2-1rar")
+  wait(1400ms)
+  if each(true, false) { tab.click("Add Rest") } else { tab.press("t") }
+  expect pans_in(tab, ".in-the-air") == "D" and lit_step(tab) == "Rinse"
+  expect tab.count(css(".journeys .beat")) == 9
+  wait(9s)
+  expect rings() == "D2 C4 F7 E9"
+}
+
+test "stacks that are raised take more pans in the same cycle" {
+  tab = play("cdef-1x1-r11rarar")
+  expect promised_tune(tab) == "C E D F"
+  wait(1400ms)
+  tab.click("Raise the stacks")
+  expect promised_tune(tab) == "C F E D" and tab.count(css(".scene .notch")) == 1
+  wait(8s)
+  expect rings() == "C1 F4 E6 D8"
+}
+
+test "a step that's removed is left out, unless that's undone in time" {
+  tab = play("cdef-1x2-rzzzrrr")
+  wait(1400ms)
+  tab.click("Remove step 4")
+  wait(1s)
+  is_undone = each(false, true)
+  if is_undone { tab.click("Undo") }
+  wait(6s)
+  expect rings() == if is_undone { "C1 D5 E6 F7" } else { "C1 D4 E5 F6" }
+}
+
+test "a step that's moved is played in its new place" {
+  set_time_limit(120s)
+  tab = play("cde-1x2-rzz1rar")
+  expect promised_tune(tab) == "C E D"
+  wait(1100ms)
+  if each(true, false) {
+    tab.drag("Move step 5, Rinse", "Move step 4, Stack 1")
+  } else {
+    tab.press_in("Move step 5, Rinse", "space")
+    tab.press("left")
+    tab.press("space")
+  }
+
+  wait(7s)
+  expect steps(tab) == "Rinse, Rest, Rest, Rinse, Stack 1, Unstack 1, Rinse"
+  expect rings() == "C1 D4 E7"
+}
+
+// By the new routine, beat 3 would ring the D again.
+test "a change behind the dishwasher rings no pan twice, and the next cycle is the new one" {
+  tab = play("cdef-1x2-r")
+  wait(2400ms)
+  tab.click("Add Rest")
+  expect pans_in(tab, ".rack") == "C D" and pans_in(tab, ".in-the-air") == "E"
+  expect tab.count(css(".journeys .beat")) == 7 and tab.count(css(".off-course")) == 1
+  wait(13s)
+  expect rings() == "C1 D2 E3 F5 C9 D11 E13 F15" and tab.count(css(".off-course")) == 0
+}
+
+// By the new routine, the D would have rung on beat 2, and never be heard.
+test "a change behind the dishwasher skips no pan, and his own step stays lit" {
+  tab = play("cdef-1x2-rz1rar")
+  wait(2400ms)
+  tab.click("Remove step 2")
+  expect lit_step(tab) == "Stack 1" and tab.is_visible("Step 2: D goes on stack 1.")
+  wait(6s)
+  expect rings() == "C1 E4 D6 F7"
+}
+
+test "a pan in the air lands and is heard, even if its step is removed" {
+  tab = play("cde-1x2-zrzr")
+  wait(1400ms)
+  tab.click("Remove step 2")
+  expect pans_in(tab, ".in-the-air") == "C" and lit_step(tab) == ""
+  expect tab.is_visible("The old step: C is rinsed, and rings.")
+  wait(6s)
+  expect rings() == "C2 D4 E7"
+}
+
+test "a change in the breath between cycles neither rings a pan nor moves the next cycle" {
+  tab = play("cd-1x2-r")
+  wait(Duration.from_ms(each(1400, 2400, 7400)))
+  for _ in 0..5 { tab.press("t") }
+  expect becomes_true(20s, () => notes_heard() == "C D C D")
+  expect rings() == "C1 D2 C9 D15"
+}
+
+test "stacks that can't hold what's on them start the cycle again" {
+  tab = play("cde-2x2-22rbrbr")
+  wait(2400ms)
+  tab.click(each("Lower the stacks", "Remove a stack"))
+  expect pans_in(tab, ".hatch") == "C D E" and tab.is_visible("Pause")
+  wait(500ms)
+  expect notes_heard() == ""
+}
+
+test "smaller stacks carry on as soon as the last pan that doesn't fit is lifted" {
+  tab = play("cde-2x2-2rbrr")
+  wait(2400ms)
+  tab.click("Remove a stack")
+  expect tab.count(css(".scene .frame")) == 1 and pans_in(tab, ".in-the-air") == "C"
+  wait(3s)
+  expect rings() == "D2 C4 E5"
+}
+
+test "a song, Clear, an offer, a variation or a ticket starts the cycle again" {
+  tab = play("cegCEg-1x5-r")
+  start = each("Song", "Clear", "Offer", "Variations", "Chef’s tickets")
+  tab.click("Pan 6: A")
+  tab.click("Backwards")
+  if start is "Variations" | "Chef’s tickets" { tab.click(start) }
+  wait(2400ms)
+  expect pans_in(tab, ".rack") == "C E"
+  match start {
+    "Song" => tab.type("Song", "Bugle call")
+    "Clear" => tab.click("Clear")
+    "Offer" => tab.click("Play this routine")
+    "Variations" => tab.click("Play E C C′ G A E′")
+    else => tab.click("Take a ticket")
+  }
+
+  expect tab.count(css(".hatch .pan")) == tab.count(css(".tuner")) and tab.is_visible("Pause")
+}
+
+test "Undo and Redo start the cycle again if they change the number of pans" {
+  tab = play("cde-1x1-r")
+  tab.click("Remove a pan")
+  for button in ["Undo", "Redo"] {
+    wait(1400ms)
+    expect pans_in(tab, ".rack") == "C"
+    tab.click(button)
+    expect pans_in(tab, ".rack") == ""
+  }
+}
+
+test "a cycle that has carried on keeps its pans through a pause, and steps back to the change" {
+  tab = play("cdefg-1x2-r")
+  wait(2400ms)
+  tab.click("Add Rest")
+  wait(2s)
+  tab.click("Pause")
+  wait(1s)
+  expect pans_in(tab, ".rack") == "C D E F"
+  for _ in 0..2 { tab.click("Step back") }
+  expect pans_in(tab, ".rack") == "C D E"
+
+  // Before the change, there's only the new routine's own cycle.
+  tab.click("Step back")
+  expect pans_in(tab, ".rack") == "C" and tab.count(css(".off-course")) == 0
 }

@@ -5,10 +5,16 @@ import ./audio/speaker { Speaker }
 import ./bench
 import ./playhead { Onset, Playhead, Tempo, fastest, slowest }
 import ./rules/notes { Note }
+import ./rules/setup { Setup }
 import ./timing { beat_at }
 
 // A pause lets the pan that's in the air land first, so the player only ever stops between beats.
 type Motion = stopped | looping | going_to(beat: Int)
+
+// The bench's cycle, or else one that has carried on through a change and left pans elsewhere.
+pub var cycle = address.work().setup.cycle()
+
+tested claim @cycle == bench.washed or (@is_off_course and is_washing(bench.current))
 
 var motion = Motion.stopped
 var place = Playhead.after(0)
@@ -24,8 +30,9 @@ pub live position = @place.position()
 pub live is_looping = @motion == :looping
 
 // The beat that's being played, or that has just been.
-pub live latest_beat = bench.washed.beats.get(@place.begun - 1)
-live beat_count = bench.washed.beats.size
+pub live latest_beat = @cycle.beats.get(@place.begun - 1)
+pub live is_off_course = @cycle.resumed_at > 0
+live beat_count = @cycle.beats.size
 
 pub fn set_tempo(tempo: Int) { @tempo = tempo.clamp(slowest, fastest) }
 
@@ -62,11 +69,20 @@ pub fn step_forward() {
 
 pub fn step_back() {
   @motion = :stopped
-  go_to(min(@place.begun, @beat_count) - 1)
+  beat = min(@place.begun, @beat_count) - 1
+  if beat >= @cycle.resumed_at { wind_to(beat) } else { go_to(beat) }
 }
 
-// Jumps to where this many beats have been played, and goes on from there if it was looping.
+// Jumps to where this many beats of the bench's cycle have been played, and goes on from there if
+// it was looping.
 pub fn go_to(beat: Int) {
+  if @is_off_course { Speaker.call_off_after(@moved_at) }
+  @cycle = bench.washed
+  wind_to(beat)
+}
+
+// The same, within the cycle that's being played.
+fn wind_to(beat: Int) {
   destination = Playhead.after(beat.clamp(0, @beat_count))
 
   // A pan that's in the air only lands if the jump is to the end of its own beat.
@@ -75,12 +91,23 @@ pub fn go_to(beat: Int) {
   if not @is_looping { @motion = :stopped }
 }
 
-// Goes on from the same moment with the bench's new melody. The sounds of the beat that's under way
-// have been sent already, so a pan that's on its way to the rack may need another note.
-pub fn carry_on() {
-  if @latest_beat?.outcome.ringing() is some(pan) {
-    Speaker.retune_after(@moved_at, bench.current.melody[pan])
+// Goes on from the same moment with the bench's new setup, if it's playing and the pans can stay
+// where they are. Otherwise it goes back to the start.
+pub fn follow_change() {
+  setup = bench.current
+  if not @is_looping or setup.melody.size != @cycle.end().pan_count { return go_to(0) }
+  if not is_washing(setup) {
+    @cycle = @cycle.carry_on(@place.begun, setup.layout, setup.routine) else return go_to(0)
   }
+
+  // This beat's sounds have been sent already, so a pan in the air may need another note.
+  if @latest_beat?.outcome.ringing() is some(pan) {
+    Speaker.retune_after(@moved_at, setup.melody[pan])
+  }
+}
+
+fn is_washing(setup: Setup) -> Bool {
+  @cycle.routine == setup.routine and @cycle.end().layout == setup.layout
 }
 
 // Plays just this beat.
@@ -100,8 +127,12 @@ task keep_time {
     @moved_at = now
 
     stop = if @motion is :going_to(beat) { some(beat) } else { none }
-    if @place.advance(gap, @tempo, @beat_count, stop) is some(onset) { send_sounds(onset, now) }
-    if stop is some(beat) and @position >= F64(beat) { go_to(beat) }
+    if @place.advance(gap, @tempo, @beat_count, stop) is some(onset) {
+      if onset.beat == 0 { @cycle = bench.washed }
+      send_sounds(onset, now)
+    }
+
+    if stop is some(beat) and @position >= F64(beat) { wind_to(beat) }
   }
 }
 
@@ -109,7 +140,7 @@ task keep_time {
 // time however uneven the frames are. The breath between cycles has none.
 fn send_sounds(onset: Onset, now: F64) {
   if @is_muted { return }
-  beat = bench.washed.beats.get(onset.beat) else return
+  beat = @cycle.beats.get(onset.beat) else return
   for sound in sounds_of(beat, bench.current.melody) {
     Speaker.play_at(sound, now + onset.lands_in.float_seconds() * 1000.0)
   }

@@ -11,6 +11,7 @@ text { dominant-baseline: central; }
 .lane-name { fill: var(--muted-foreground); font-size: 12px; }
 .lap { stroke: var(--muted-foreground); stroke-dasharray: 2 4; opacity: 0.6; }
 .playhead { stroke: var(--primary-text); stroke-width: 2; }
+.playhead.off-course { stroke-dasharray: 6 5; }
 
 .casing, .thread { fill: none; stroke-linejoin: round; }
 .casing { stroke: color-mix(in oklab, var(--note), black 30%); stroke-width: 5.5; }

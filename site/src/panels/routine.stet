@@ -43,7 +43,7 @@ pub view RoutinePanel() {
         disabled={not bench.can_redo}
         on.click={bench.redo()}
       />
-      <button class="ghost small" disabled={@steps.is_empty()} on.click={bench.set_routine([])}>
+      <button class="ghost small" disabled={@steps.is_empty()} on.click={bench.clear_routine()}>
         "Clear"
       </button>
     </header>

@@ -116,7 +116,7 @@ test "among steps that are alike, the focus goes with one that's moved, and stay
   expect tab.is_focused(if to < names.size { "Remove step {to + 1}" } else { css(".steps") })
 }
 
-test "a change while it plays begins a fresh cycle, and goes on playing" {
+test "clearing the routine while it plays begins a fresh cycle, and goes on playing" {
   tab = open_tab("/")
   tab.click("Play")
   wait(6s)
@@ -126,16 +126,16 @@ test "a change while it plays begins a fresh cycle, and goes on playing" {
   expect pans_in(tab, ".rack") == "C D E"
 }
 
-test "undoing or redoing while it plays begins a fresh cycle too" {
+test "undoing or redoing while it plays carries on" {
   tab = open_tab("/?wash=cdefg-1x1-r")
   tab.click("Play")
   tab.click("Add Rest")
   wait(1300ms)
   expect pans_in(tab, ".rack") == "C D"
   tab.click("Undo")
-  expect pans_in(tab, ".rack") == ""
-  wait(1s)
-  expect pans_in(tab, ".rack") == "C D E"
+  expect pans_in(tab, ".rack") == "C D"
+  wait(600ms)
+  expect pans_in(tab, ".rack") == "C D E F"
   tab.click("Redo")
-  expect pans_in(tab, ".rack") == ""
+  expect pans_in(tab, ".rack") == "C D E F"
 }

@@ -1,6 +1,6 @@
 // The picture of the kitchen at one moment of a cycle.
 import ../rules/cycle { Cycle }
-import ../rules/kitchen { Kitchen, Pan }
+import ../rules/kitchen { Kitchen, Layout, Pan }
 import ../rules/notes { Melody, Note, spell }
 import ../timing { beat_at, landed_by, landing, loop_length }
 import ./octopus
@@ -12,7 +12,9 @@ import ./room
 pub view Scene(melody: Melody, cycle: Cycle, position: F64) {
   live landed = landed_by(position)
   live kitchen = cycle.kitchen_after(@landed)
-  live layout = @kitchen.layout
+
+  // A change of stacks shows at once, though the beat that's under way began on the old ones.
+  live layout = cycle.end().layout
   live beat = beat_at(position)
   live carry = if position > F64(@beat) and @landed == @beat { cycle.carry_at(@beat) } else { none }
   live lifted = @carry?.pan
@@ -22,7 +24,7 @@ pub view Scene(melody: Melody, cycle: Cycle, position: F64) {
     class="scene"
     viewBox="0 0 {poses.width} {poses.height}"
     role="img"
-    aria-label={describe(melody, @kitchen)}
+    aria-label={describe(melody, @layout, @kitchen)}
   >
     <room.Wall/>
     <room.Hatch/>
@@ -32,7 +34,7 @@ pub view Scene(melody: Melody, cycle: Cycle, position: F64) {
     <Queue melody={melody} kitchen={@kitchen} lifted={@lifted}/>
     <Rack melody={melody} kitchen={@kitchen} is_clearing={@is_clearing}/>
     <octopus.Octopus cycle={cycle} position={position}/>
-    <Stacks melody={melody} kitchen={@kitchen} lifted={@lifted}/>
+    <Stacks melody={melody} layout={@layout} kitchen={@kitchen} lifted={@lifted}/>
     <g class="sink">
       if @kitchen.sink is some(pan) and @lifted != pan {
         <PanFigure note={melody[pan]} pose={pose_at(@layout, pan, :sink)}/>
@@ -60,13 +62,13 @@ view Queue(melody: Melody, kitchen: Kitchen, lifted: Pan?) {
   </g>
 }
 
-view Stacks(melody: Melody, kitchen: Kitchen, lifted: Pan?) {
-  for stack in kitchen.layout.stacks() {
-    <room.StackFrame layout={kitchen.layout} stack={stack}/>
+view Stacks(melody: Melody, layout: Layout, kitchen: Kitchen, lifted: Pan?) {
+  for stack in layout.stacks() {
+    <room.StackFrame layout={layout} stack={stack}/>
     <g class="pile-{stack.name}">
-      for level, pan in kitchen.stacks[Int(stack)] key pan {
+      for level, pan in kitchen.pile(stack) key pan {
         if lifted != pan {
-          <PanFigure note={melody[pan]} pose={pose_at(kitchen.layout, pan, :stack(stack, level))}/>
+          <PanFigure note={melody[pan]} pose={pose_at(layout, pan, :stack(stack, level))}/>
         }
       }
     </g>
@@ -86,10 +88,10 @@ view Rack(melody: Melody, kitchen: Kitchen, is_clearing: Bool) {
 }
 
 // The same picture in words, for a screen reader.
-fn describe(melody: Melody, kitchen: Kitchen) -> Text {
+fn describe(melody: Melody, layout: Layout, kitchen: Kitchen) -> Text {
   var parts: List<Text> = [holding("Hatch", melody[kitchen.next_pan..])]
-  for stack in kitchen.layout.stacks() {
-    parts.push(holding("Stack {stack.label}", kitchen.stacks[Int(stack)].map(pan => melody[pan])))
+  for stack in layout.stacks() {
+    parts.push(holding("Stack {stack.label}", kitchen.pile(stack).map(pan => melody[pan])))
   }
 
   parts.push(holding("Sink", if kitchen.sink is some(pan) { [melody[pan]] } else { [] }))

@@ -127,6 +127,21 @@ class Speaker(unittest.TestCase):
         self.assertEqual(notes_in(part(playing, 0.76, 0.5)), ["C", "A"])
         self.assertLess(difference(playing, paused), 0.001)
 
+    def test_changes_that_he_does_not_come_to_leave_the_sound_exactly_as_it_was(self):
+        address, start = "/?wash=cdef-1x2-r1rarrz", [("click", "Play")]
+        buttons = ["Add Rest", "Raise the stacks", "Add a stack", "Undo", "Redo", "Remove step 7"]
+        changes = [step for button in buttons for step in [("wait", 0.2), ("click", button)]]
+        changed = listen(address, start + changes + [("wait", 4)])
+        untouched = listen(address, start + [("wait", 0.2)] * len(buttons) + [("wait", 4)])
+        self.assertGreater(peak(untouched), 0.1)
+        self.assertLess(difference(changed, untouched), 0.001)
+
+    def test_a_change_behind_the_dishwasher_rings_each_pan_once(self):
+        steps = [("click", "Play"), ("wait", 0.72), ("click", "Add Rest"), ("wait", 4)]
+        samples = listen("/?wash=cdef-1x2-r", steps)
+        heard = [note_struck(samples, 0.04 + (beat + 0.7) * 0.3) for beat in range(15)]
+        self.assertEqual(" ".join(heard), "C D E - F - - - C - D - E - F")
+
     def test_notes_do_not_pile_up_while_the_audio_clock_is_stopped(self):
         steps = [("click", "Play"), ("stall", 1.4), ("click", "Pause"), ("wait", 1)]
         self.assertEqual(notes_in(listen("/?wash=cdefgab-1x1-r", steps, frame_rate=60)), ["G"])

@@ -232,3 +232,58 @@ test "a cycle that has carried on keeps its pans through a pause, and steps back
   tab.click("Step back")
   expect pans_in(tab, ".rack") == "C" and tab.count(css(".off-course")) == 0
 }
+
+table Tweak   | label: Str {
+  stack       | "Add Stack 1"
+  unstack     | "Add Unstack 1"
+  rinse       | "Add Rinse"
+  rest        | "Add Rest"
+  drop_first  | "Remove step 1"
+  drop_second | "Remove step 2"
+  tune_first  | "Pan 1: A"
+  tune_second | "Pan 2: B"
+  tune_third  | "Pan 3: G"
+  undo        | "Undo"
+  redo        | "Redo"
+}
+
+data Turn { frames_later: Int, tweak: Tweak } where 0 <= frames_later <= 12
+type Turns = List<Turn> where it.size <= 8
+
+test "however it's tinkered with, each pan is racked once, and is heard as it's seen, on a beat" (
+  turns: Turns,
+) {
+  set_time_limit(120s)
+  tab = open_tab("/?wash=cde-1x2-r1rar")
+  tab.set_frame_rate(20)
+  tab.click("Play")
+
+  var seen = List<Text>()
+  for turn in turns + [Turn { frames_later: 12, tweak: Tweak.rest }] {
+    for _ in 0..turn.frames_later {
+      hook = tab.count(css(".rack .pan"))
+      wait(50ms)
+      rack = tab.texts(css(".rack .pan"))
+      if rack.get(hook) is some(pan) { seen.push(pan) }
+      expect rack.size == seen.size % 3 or rack.size == 3
+    }
+
+    places = [".hatch", ".pile-one", ".sink", ".rack", ".in-the-air"]
+    before = places.map(place => tab.count(css("{place} .pan")))
+
+    // A click on a step needs a layout, which would move this test to Chromium and take minutes.
+    if tab.is_visible(turn.tweak.label) and tab.is_enabled(turn.tweak.label) {
+      tab.press_in(turn.tweak.label, "space")
+    }
+
+    expect places.map(place => tab.count(css("{place} .pan"))) == before
+  }
+
+  // This calls off a pan that's still in the air.
+  tab.click("Mute")
+  expect notes_heard() == seen.join(" ")
+  times = timed_sounds().map(entry => entry.0)
+  for time in times {
+    expect ((time - times[0]) / 300.0).to_fixed(3).ends_with(".000")
+  }
+}

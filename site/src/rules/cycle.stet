@@ -157,11 +157,7 @@ pub fn Cycle.carry_on(self, begun: Size, layout: Layout, routine: [Move]) -> Cyc
   last.after = kitchen
 
   var cycle = Cycle { start: @start, routine, beats, resumed_at: played }
-  for index in next_step..routine.size {
-    if cycle.end().is_done() { break }
-    cycle.play(:step(index), routine[index])
-  }
-
+  if next_step > 0 { cycle.finish_lap(next_step) }
   cycle.play_out()
   cycle
 }
@@ -180,6 +176,13 @@ fn next_step_in(routine: [Move], old_routine: [Move], cue: Cue) -> Size {
     routine.size - ahead.size
   } else {
     min(next, routine.size)
+  }
+}
+
+fn Cycle.finish_lap(edit self, next_step: Size) {
+  for index in next_step..@routine.size {
+    if @end().is_done() { return }
+    @play(:step(index), @routine[index])
   }
 }
 

@@ -103,6 +103,7 @@ test "a step that's moved past him leaves him at the same step number" {
 
 test "a change ends closing time, and only a whole new lap can bring it on" {
   expect cues(changed(wash(roomy, 4, []), 2, roomy, [:rest, :rinse])) == "cx1212"
+  expect cues(changed(wash(roomy, 3, []), 1, roomy, [:rest])) == "x1cc"
 
   late: List<Move> = [:rest, :rest, :rinse]
   expect cues(changed(wash(roomy, 3, late), 4, roomy, [:rest, :rest])) == "1231212cc"

@@ -36,7 +36,11 @@ pub view JourneysPanel() {
     >
       <Lanes/>
       <Beats/>
-      <path class="playhead" class.off-course={player.is_off_course} d="M {@plan.x(player.position)} 2 V {@plan.height()}"/>
+      <path
+        class="playhead"
+        class.off-course={player.is_off_course}
+        d="M {@plan.x(player.position)} 2 V {@plan.height()}"
+      />
       for thread in @threads {
         note = bench.current.melody[thread.pan]
         <g class="note-{note.name}">

@@ -1,6 +1,7 @@
 // A cycle is one whole wash, from the first pan at the hatch to the last one on the rack.
 import ./kitchen {
-  Carry, Kitchen, Layout, Move, Outcome, Pan, PanCount, Stack, all_racked, is_outcome_of, is_step,
+  Carry, Kitchen, Layout, Move, Outcome, Pan, PanCount, Stack, all_racked, has_same_pans,
+  is_outcome_of, is_step,
 }
 
 // What called for a move: a step of the routine, or the clearing up at closing time. A change can
@@ -46,6 +47,7 @@ pub type Cycle {
   claim every i in 1..@beats.size { not @beats[i - 1].after.is_done() }
   // The pans ring in the order that they hang in.
   claim rung(@beats) == latest(@start, @beats).rack
+  claim every i in 0..=@beats.size { rung(@beats[..i]) == latest(@start, @beats[..i]).rack }
 
 pub spec fn rung(beats: [Beat]) -> [Pan] { beats.filter_map(beat => beat.outcome.ringing()) }
 
@@ -124,6 +126,7 @@ pub fn wash(layout: Layout, pan_count: PanCount, routine: [Move]) -> Cycle {
   claim terminates
   claim result.end().layout == layout and result.end().pan_count == pan_count
   claim result.routine == routine and result.resumed_at == 0
+  claim result.kitchen_after(0) == Kitchen(layout, pan_count)
 
   // Whatever the routine, each pan rings exactly once, and nothing else does.
   claim every pan: Pan {
@@ -139,11 +142,40 @@ pub fn wash(layout: Layout, pan_count: PanCount, routine: [Move]) -> Cycle {
 // The cycle to go on in, if the stacks and the routine become these once `begun` beats have begun.
 // It's none if the new stacks can't hold the pans that are stacked.
 pub fn Cycle.carry_on(self, begun: Size, layout: Layout, routine: [Move]) -> Cycle? {
+  require begun >= @resumed_at
+
+  spec now = min(begun, @beats.size)
+  claim terminates
+  claim (result is not none) == @kitchen_after(now).fits(layout)
+  claim if result is some(next) {
+    next.routine == routine
+      and next.end().layout == layout
+      and next.resumed_at <= now <= next.beats.size
+  }
+
+  // The change moves no pan, and the one that's in the air goes on to the same place.
+  claim if result is some(next) {
+    has_same_pans(@kitchen_after(now), next.kitchen_after(now))
+      and next.carry_at(now - 1) == @carry_at(now - 1)
+  }
+
+  // Between the beats before the change and those after it, each pan rings exactly once.
+  claim if result is some(next) {
+    every pan: Pan {
+      rung(@beats[..now]).count_of(pan) + rung(next.beats[now..]).count_of(pan)
+        == Int(0 <= pan < @kitchen_after(now).pan_count)
+    }
+  }
+
+  // Once the last pan is on its way, the cycle keeps its length, and so the next begins on time.
+  claim if result is some(next) and @kitchen_after(now).is_done() { next.beats.size == now }
+
   played = min(begun, @beats.size)
   kitchen = try @kitchen_after(played).refitted(layout)
   fresh = wash(layout, kitchen.pan_count, routine)
   if played == 0 { return fresh }
-  if fresh.kitchen_after(played) == kitchen
+  if played <= fresh.beats.size
+      and fresh.kitchen_after(played) == kitchen
       and fresh.carry_at(played - 1) == @carry_at(played - 1) {
     return fresh
   }
@@ -159,6 +191,9 @@ pub fn Cycle.carry_on(self, begun: Size, layout: Layout, routine: [Move]) -> Cyc
   var cycle = Cycle { start: @start, routine, beats, resumed_at: played }
   if next_step > 0 { cycle.finish_lap(next_step) }
   cycle.play_out()
+  proof all_racked(cycle.end())
+  prove rung(cycle.beats[..played]) == rung(@beats[..played])
+  prove rung(cycle.beats) == rung(cycle.beats[..played]) + rung(cycle.beats[played..])
   cycle
 }
 
@@ -180,7 +215,15 @@ fn next_step_in(routine: [Move], old_routine: [Move], cue: Cue) -> Size {
 }
 
 fn Cycle.finish_lap(edit self, next_step: Size) {
+  proved require 0 < next_step <= @routine.size and @resumed_at == @beats.size > 0
+  proved require @beats[@resumed_at - 1].cue == :step(next_step - 1)
+    or @beats[@resumed_at - 1].cue == :outdated(next_step)
+  claim @continues(old self) and @is_between_laps()
+
   for index in next_step..@routine.size {
+    invariant @continues(old self) and @beats.size == @resumed_at + index - next_step
+    invariant if index > next_step { @beats[@beats.size - 1].cue == :step(index - 1) }
+
     if @end().is_done() { return }
     @play(:step(index), @routine[index])
   }
@@ -190,8 +233,7 @@ fn Cycle.play_out(edit self) {
   proved require @is_between_laps()
   claim terminates
   claim @end().is_done()
-  claim @end().layout == old @end().layout and @end().pan_count == old @end().pan_count
-  claim @routine == old @routine
+  claim @continues(old self)
 
   loop {
     // Another lap only begins when one is due.
@@ -204,6 +246,15 @@ fn Cycle.play_out(edit self) {
   }
 
   @clear_up()
+}
+
+// Whether this is the earlier cycle, with nothing new but more beats, and none if that was over.
+spec fn Cycle.continues(self, earlier: Cycle) -> Bool {
+  (@start, @routine, @resumed_at) == (earlier.start, earlier.routine, earlier.resumed_at)
+    and @end().layout == earlier.end().layout
+    and @end().pan_count == earlier.end().pan_count
+    and @beats.starts_with(earlier.beats)
+    and (if earlier.end().is_done() { @beats.size == earlier.beats.size })
 }
 
 spec fn Cycle.is_due(self, cue: Cue) -> Bool {
@@ -222,8 +273,7 @@ fn Cycle.play(edit self, cue: Cue, move: Move) {
 
 fn Cycle.play_lap(edit self) {
   proved require @is_between_laps()
-  claim @end().layout == old @end().layout and @end().pan_count == old @end().pan_count
-  claim @routine == old @routine
+  claim @continues(old self)
   claim if @end().work_left() < old @end().work_left() {
     @is_between_laps()
   } else {
@@ -250,8 +300,7 @@ fn Cycle.clear_up(edit self) {
   proved require @is_due(:closing)
   claim terminates
   claim @end().is_done()
-  claim @end().layout == old @end().layout and @end().pan_count == old @end().pan_count
-  claim @routine == old @routine
+  claim @continues(old self)
 
   while not @end().is_done() {
     decreases 2 * (@end().pan_count - @end().rack.size) - Int(@end().sink is not none)

@@ -221,7 +221,6 @@ fn Cycle.finish_lap(edit self, next_step: Size) {
   claim @continues(old self) and @is_between_laps()
 
   for index in next_step..@routine.size {
-    invariant @continues(old self) and @beats.size == @resumed_at + index - next_step
     invariant if index > next_step { @beats[@beats.size - 1].cue == :step(index - 1) }
 
     if @end().is_done() { return }

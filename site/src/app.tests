@@ -35,6 +35,7 @@ test "ten lengths, their offer, the tempo and the help fit a phone" {
   }
 
   tab.click("How it works")
+  expect tab.is_visible("Tinkering")
   expect tab.is_visible("Keeping time") and not tab.overflows_horizontally(css("dialog"))
   expect tab.bounding_box(css("dialog")).width <= F64(width)
 }

@@ -30,6 +30,10 @@ pub view Help(on.close) {
       ", and you hear a knock. If a whole lap gets no pan out of the hatch or onto the rack, it’s "
       <b>"closing time"</b> ", and the dishwasher clears the sink, the stacks and then the hatch."
     </p>
+    <h3>"Tinkering"</h3>
+    <p>
+      "Retune a pan, or change the stacks or the steps, and he carries on. If you change something that he has already done, he finishes this cycle from where the pans are, and the line on Journeys is dashed until the next. If smaller stacks can’t hold what’s on them, he starts again."
+    </p>
     <h3>"Keeping time"</h3>
     <p>
       "Turn on " <b>"Keep time"</b>

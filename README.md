@@ -13,6 +13,12 @@ It's written in Stet, whose pages are experimental. It has only been tried in Ch
     stet prove            # proves the claims
     stet release          # writes the site to site/dist
 
+## Open question
+
+Should the cycle start again when smaller stacks can't hold the pans that are on them? It does, since
+carrying on with those stacks would break the brief's rules. The other way to keep them is to finish
+the cycle on the old stacks, but then the picture wouldn't show the change at once.
+
 ## Using it
 
 Press **Play**. Then change the melody, the stacks (up to three, and five high) or the routine, which
@@ -66,12 +72,12 @@ of pans, by Undo and Redo too, choose a song, press Clear, or take an offer, a v
 
 **A change never moves a pan,** since that could rack one twice in a cycle, or not at all.
 
-- If the new stacks and routine would have brought every pan to where it is by this beat, the
-  dishwasher simply goes on in their cycle.
+- If the new stacks and routine would have every pan where it is, and would carry the same one on
+  this beat, the dishwasher simply goes on in their cycle.
 - Otherwise what's done stays done, and he finishes this cycle from where the pans are. He goes on
-  with the step that was coming next, or with the same step number if the routine changed on both
+  with the step that was coming next, or with that step's number if the routine changed on both
   sides of him. If it was closing time, he goes back to step 1. Closing time then takes a whole lap
-  of the new routine that gets nowhere.
+  of the new routine that gets nowhere. If his own step is removed, he still finishes it.
 - Rings and Journeys always show the new cycle from its start, so until this one is over they can
   differ from what's heard. The line on Journeys is dashed meanwhile. Dragging on it, or stepping
   back past the change, jumps into the cycle that it shows.
@@ -124,6 +130,11 @@ of pans, by Undo and Redo too, choose a song, press Clear, or take an offer, a v
   that's true.
 - **Closing time** comes just when a whole lap has got no pan out of the hatch or onto the rack, or
   at once if there's no routine. It clears the sink, the stacks from left to right, and the hatch.
+- **Those rules hold through a change of stacks or routine.** The change moves no pan, the one in the
+  air goes on to the same place, and each pan rings once between the beats before and after it. The
+  later beats follow the new routine, on the new stacks. It's refused just when those can't hold the
+  pans. Once the last pan is on its way, the cycle's length stays the same. Which step he goes on
+  with is only tested, and so is that the page plays this cycle, from the beat that it has reached.
 - **An offered routine rings exactly the requested notes, in order,** by its own steps and without
   closing time. The searches aren't proved. This rule is checked on every call, by washing the
   routine through, and what's proved is that nothing can become an offer without passing that check.
@@ -162,6 +173,9 @@ of pans, by Undo and Redo too, choose a song, press Clear, or take an offer, a v
 - That the page asks the search about the tune and lengths that it shows, and withdraws an offer
   that's stale.
 - That the notes heard are the pans seen to be racked, through any jumps, changes and mutes.
+- Which changes carry on and which start again, that each beat still falls when it would have, and
+  that a pan that's retuned in the air rings only its new note. In Chromium, a change to a cycle of
+  1,200 beats took up to 20 ms. One that held the page for over 100 ms would delay the music.
 - That the real speaker sounds each note, at its pitch and on its beat, with the clatter and without
   clipping. test/listen.py renders the built page's Web Audio in Chromium, on a clock of its own,
   which it also stops and slows. It doesn't try a sound card, and nobody has listened by ear yet.

@@ -118,6 +118,9 @@ of pans, by Undo and Redo too, choose a song, press Clear, or take an offer, a v
 
 ## The rules, and how they're kept
 
+The proofs are about the cycle that the page works out, and about its place in that cycle. That the
+controls, the picture and the speaker follow those is only tested. REVIEWS.md lists the known bugs.
+
 **Proved,** for every melody, size of stacks and routine:
 
 - **Every pan is racked exactly once per cycle.** Every cycle ends, and each pan rings in it once, in
@@ -130,30 +133,32 @@ of pans, by Undo and Redo too, choose a song, press Clear, or take an offer, a v
   that's true.
 - **Closing time** comes just when a whole lap has got no pan out of the hatch or onto the rack, or
   at once if there's no routine. It clears the sink, the stacks from left to right, and the hatch.
-- **Those rules hold through a change of stacks or routine.** The change moves no pan, the one in the
-  air goes on to the same place, and each pan rings once between the beats before and after it. The
-  later beats follow the new routine, on the new stacks. It's refused just when those can't hold the
-  pans. Once the last pan is on its way, the cycle's length stays the same. Which step he goes on
-  with is only tested, and so is that the page plays this cycle, from the beat that it has reached.
+- **Changing the stacks or the routine in mid-cycle moves no pan.** The one in the air goes on to the
+  same place, and every pan still rings once in that cycle. The cycle can carry on whenever the new
+  stacks hold the pans, and never otherwise. Once the last pan is on its way, no change makes the
+  cycle longer or shorter.
+- **After such a change, the rules above hold for the new stacks and routine.** Where he picks up is
+  only tested: that it's the right step, and that he doesn't go straight to closing time.
+- **A beat is given a note just when a pan reaches the rack,** and it's that pan's note. Retuning a
+  pan in the air replaces the note afterwards. That's only tested, and so is the clatter.
+- **Playing skips no beat, repeats none and swaps none,** at any tempo or frame rate, unless you jump
+  to another place. Each sound is timed to fall within its own beat, and less than 15 ms before the
+  frame that sends it. That the music keeps up with the tempo is only tested.
+- **An offer is for the melody, tune and lengths that the search was given.** It's on the same stacks,
+  or on larger ones if the page says that those won't do. The rhythm is only blamed if one was asked
+  for. A variation keeps the melody and stacks that it was given.
+
+**Checked on every call.** The searches aren't proved, so each routine that they find is washed
+through first. What's proved is that nothing is offered without passing these checks:
+
 - **An offered routine rings exactly the requested notes, in order,** by its own steps and without
-  closing time. The searches aren't proved. This rule is checked on every call, by washing the
-  routine through, and what's proved is that nothing can become an offer without passing that check.
-- **With Keep time on, an offer keeps time at its stated pace,** by the three rules above, and every
-  note falls on a count however many cycles go by. This too is checked on every call, and what's
-  proved is that no offer gets past the check. The length of the breath is only tested.
-- An offer is for the melody, tune and lengths that the search was given, on the same stacks or, if
-  it says that those won't do, on larger ones. It only blames the rhythm if one was asked for. A
-  variation keeps the melody and stacks that it was given.
-- A link that's accepted requests only the melody's pans, none twice, and has a length for each place.
-- A beat's sounds include a note just when a pan reaches the rack, and it's that pan's note. The
-  clatter is only tested.
+  closing time.
+- **With Keep time on, an offer keeps time at its stated pace,** by the three rules under "Keeping
+  time". So every note falls on a count, however many cycles go by. The length of the breath between
+  cycles is only tested.
 
-**Proved,** for every frame rate and tempo:
-
-- **Playing skips no beat, repeats none and swaps none,** unless you jump to another place. Each
-  beat is timed to sound within its own span, and is never as much as 15 ms overdue when it's sent.
-  This is proved of the playhead. That it keeps up with the tempo is only tested. So are giving it
-  the frames, which controls make it jump, sending its beats to the speaker and drawing its place.
+A link is checked as it's opened, too. It's refused unless it requests only the melody's pans, none
+twice, and has a length for each place. That a good link opens is only tested.
 
 **Only tested:**
 
@@ -172,7 +177,8 @@ of pans, by Undo and Redo too, choose a song, press Clear, or take an offer, a v
   It also checks the variations' routines, and every routine up to each ticket's par.
 - That the page asks the search about the tune and lengths that it shows, and withdraws an offer
   that's stale.
-- That the notes heard are the pans seen to be racked, through any jumps, changes and mutes.
+- That the notes heard are the pans seen to be racked, through jumps, changes and mutes. A change
+  just after a click on Journeys isn't covered, and can ring a wrong note.
 - Which changes carry on and which start again, that each beat still falls when it would have, and
   that a pan that's retuned in the air rings only its new note. In Chromium, a change to a cycle of
   1,200 beats took up to 20 ms. One that held the page for over 100 ms would delay the music.

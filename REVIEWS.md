@@ -60,3 +60,58 @@ README.md names each of these, so they aren't counted as bugs.
 - **Is a stumble acceptable on a slow device?** With the processor slowed four times, changes to a
   routine of 119 steps at tempo 480 stretched beats of 125 ms to as much as 310 ms. At full speed,
   none was late.
+
+## 2027-01-09, of 47b0b16 (a second look at the same code)
+
+This looked where the review above didn't, again in Chromium with an emulated phone, and with
+Web Audio logged and not listened to. Apart from the bugs below, these held:
+
+- 300 timed requests of ten pans, on stacks up to 2 × 5 and 3 × 3. A separate model that tries every
+  move agreed on each smallest pace, each note that a tune sticks at, and the smallest larger stacks.
+  None drew "the rhythm is the trouble". A hunt through 3,000 more for a slow one found 2 s at worst.
+- 2,400 random keys and clicks, paused and playing, mixing steps, jumps, mutes, Undo and all three
+  tabs. After every 60, a cycle rang what Rings showed, and a reload kept the work.
+- Every variation of seven melodies, double clicks, the notes of a WAV saved during changes, a hidden
+  tab, Back and Forward, dark mode, and widths from 320 px.
+- No storage, full storage, no Web Audio, no clipboard API, and a worker that fails to load.
+
+### Bugs, worst first
+
+The numbers go on from the review above, whose three bugs are still open.
+
+**4. Scrolling the page with a finger that starts on Journeys makes the cycle jump.** Open
+`?wash=cdefgabC-1x2-r-60--11111111-off` on a touch screen of 390 × 844, scroll to the bottom, and
+play. Just after the D rings, put a finger on the right of the chart, and swipe straight down.
+
+- The page should scroll, and the cycle should go on to ring C D E F G A B C′, as it does if the
+  swipe starts on the chart's heading. The page says "Drag across to wind through the cycle".
+- The page scrolled, and the cycle rang **C D C′**. The same swipe on the left of the chart, after
+  the F, gave **C D E F D E F G A**. While paused, it loses the place. The chart is nearly as wide as
+  the phone and is last on the page, so it's where a thumb lands to scroll back up.
+
+**5. Undo while a step is lifted swaps it for another, and the wrong step is moved.** Open
+`?wash=cdef-1x2-z1rar`, and remove step 1. Focus the handle of Unstack 1, and press Space to lift it.
+Press Ctrl+Z, then Left, then Space.
+
+- Unstack 1 should move one place left, to give Rest, Stack 1, Unstack 1, Rinse, Rinse. Putting it
+  down unmoved at the Undo would be fair too.
+- The lifted step became the Rinse before it, and the routine ended as **Rest, Rinse, Stack 1,
+  Unstack 1, Rinse**. Ctrl+Z during a drag by mouse also moved that Rinse. Another Undo mends it.
+
+### Other ways into bugs 1 and 2
+
+- **Bug 1 doesn't need Journeys.** Open `?wash=cdefg-1x2--60--11111-off`, and type R, R, P, R within
+  half a second. The rack shows C D E F G, and it rang **D D E F G**. Without the last R, it's right.
+- **Bug 2 doesn't need his own step.** Play `?wash=cdef-1x3-111rararar-60--1111-off`, and remove
+  step 1 during beat 2. The third Stack was coming next, so it should ring F E D C. He skipped it,
+  and it rang **E D C F**.
+
+### For the owner to decide
+
+README.md names each of these, so they aren't counted as bugs.
+
+- **Should Undo bring back a request?** Open `?wash=ccggaag-2x4-1rar-200-0246135-1111114-on`, press
+  Remove a pan or take ticket 1, and then Undo. The melody is back, but the order and the lengths
+  are gone for good, with no warning.
+- **Should the list of songs keep the keys once a song is chosen?** While it has the focus, T doesn't
+  add a Rest. It changed Bugle call to Twinkle, Twinkle, which Undo put right.

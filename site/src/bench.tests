@@ -65,6 +65,37 @@ test "retuning a pan in the air doesn't undo a mute" {
   expect notes_heard() == "C"
 }
 
+test "after a jump, the pan that's still to be heard rings its own note through any change" {
+  set_time_limit(120s)
+  (button, notes) = each(
+    ("Add Rest", "C D E F G"),
+    ("Pan 5: A", "C D E F A"),
+    ("Pan 3: A", "C D A F G"),
+    ("Pan 2: A", "C A E F G"),
+  )
+  tab = play("cdefg-1x2-r")
+  wait(1200ms)
+
+  // This is the end of beat 2.
+  tab.point_at(css(".journeys"), 370.0, 50.0)
+  tab.click(css(".journeys"))
+  wait(350ms)
+  tab.click(button)
+  wait(4700ms)
+  expect notes_heard() == notes and pans_in(tab, ".rack") == notes
+}
+
+test "steps that are typed quickly, on both sides of Play, ring each pan's own note" {
+  tab = open_tab("/?wash=cdefg-1x2--60--11111-off")
+  for key in ["r", "r", "p", "r"] {
+    tab.press(key)
+    wait(120ms)
+  }
+
+  wait(5s)
+  expect notes_heard() == "C D E F G" and pans_in(tab, ".rack") == "C D E F G"
+}
+
 test "adding a pan starts the cycle again, and so does retuning one while it's paused" {
   tab = play("cdefg-1x2-r")
   wait(2400ms)

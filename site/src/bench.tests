@@ -318,3 +318,68 @@ test "however it's tinkered with, each pan is racked once, and is heard as it's 
     expect ((time - times[0]) / 300.0).to_fixed(3).ends_with(".000")
   }
 }
+
+// No two pans share a note, so a ring that's sent tells which pan it's for.
+table Tuning  | pan: Int | note: Note {
+  first_low   | 0        | :c
+  first_high  | 0        | :g
+  second_low  | 1        | :d
+  second_high | 1        | :a
+  third_low   | 2        | :e
+  third_high  | 2        | :b
+}
+
+fn pan_with(note: Note) -> Int {
+  Tuning.all.first_where(tuning => tuning.note == note)?.pan else panic("no pan has that note")
+}
+
+// A step that's typed while it's paused is a jump, as Step back is.
+table Key      | name: Str {
+  rinse        | "r"
+  stack        | "1"
+  play         | "p"
+  step_back    | ","
+  step_forward | "."
+  remove_last  | "backspace"
+  undo         | "ctrl+z"
+}
+
+type Touch = key(Key) | retune(Tuning)
+data Hurried { frames_later: Int, touch: Touch } where 0 <= frames_later <= 4
+type Typed = Int where 1 <= it <= 3
+type Flurry = List<Hurried> where it.size <= 8
+
+test "however quickly it's jumped about and changed, a pan only rings its own, latest note" (
+  typed: Typed,
+  flurry: Flurry,
+) {
+  set_time_limit(120s)
+  tab = open_tab("/?wash=cde-1x2--60--111-off")
+  tab.set_frame_rate(20)
+
+  // This leaves up to three pans still to be heard.
+  for key in List.filled(typed, "r") + ["p"] {
+    tab.press(key)
+    wait(100ms)
+  }
+
+  for hurried in flurry {
+    wait(50ms * hurried.frames_later)
+    match hurried.touch {
+      :key(key) => tab.press(key.name)
+      :retune(tuning) => tab.press_in("Pan {tuning.pan + 1}: {tuning.note.label}", "space")
+    }
+  }
+
+  // Muting calls off just the sounds that are still to come.
+  due = timed_sounds()
+  tab.click("Mute")
+  for (time, sound) in due {
+    note = sound.note() else continue
+    sent = Speaker.play_at.calls.filter(call => call.args.time == time)
+    expect sent.any(call => call.args.sound is :ring(first) and pan_with(first) == pan_with(note))
+    if not timed_sounds().has((time, sound)) {
+      expect tab.is_checked("Pan {pan_with(note) + 1}: {note.label}")
+    }
+  }
+}

@@ -67,8 +67,9 @@ and Redo don't restore a request or a tempo.
 
 The cycle carries on through retuning a pan, changing Stacks or Height, adding, removing or moving
 a step, and Undo and Redo. Every beat falls just when it would have. A pan that's in the air lands
-on time, and rings its new note if it was retuned. The cycle starts again if you change the number
-of pans, by Undo and Redo too, choose a song, press Clear, or take an offer, a variation or a ticket.
+on time, and rings its own note, which is the new one if it was retuned. The cycle starts again if you
+change the number of pans, by Undo and Redo too, choose a song, press Clear, or take an offer, a
+variation or a ticket.
 
 **A change never moves a pan,** since that could rack one twice in a cycle, or not at all.
 
@@ -114,7 +115,7 @@ of pans, by Undo and Redo too, choose a song, press Clear, or take an offer, a v
   So a device that's slow to wake can miss the first notes.
 - A beat's sounds are timed as it begins. So a new tempo, or unmuting, starts with the next beat.
   Muting, starting again or a jump silences the pan that's in the air, and one that has rung dies
-  away.
+  away. After a jump to the end of its own beat, that pan still rings when it was due to.
 
 ## The rules, and how they're kept
 
@@ -177,8 +178,8 @@ twice, and has a length for each place. That a good link opens is only tested.
   It also checks the variations' routines, and every routine up to each ticket's par.
 - That the page asks the search about the tune and lengths that it shows, and withdraws an offer
   that's stale.
-- That the notes heard are the pans seen to be racked, through jumps, changes and mutes. A change
-  just after a click on Journeys isn't covered, and can ring a wrong note.
+- That the notes heard are the pans seen to be racked, through jumps, changes and mutes, and that
+  each rings its own note when those come in quick succession.
 - Which changes carry on and which start again, that each beat still falls when it would have, and
   that a pan that's retuned in the air rings only its new note. In Chromium, a change to a cycle of
   1,200 beats took up to 20 ms. One that held the page for over 100 ms would delay the music.

@@ -127,6 +127,14 @@ class Speaker(unittest.TestCase):
         self.assertEqual(notes_in(part(playing, 0.76, 0.5)), ["C", "A"])
         self.assertLess(difference(playing, paused), 0.001)
 
+    def test_pans_that_are_in_the_air_together_each_ring_their_own_note(self):
+        # Adding the second step jumps to the end of beat 1, before the C has been heard.
+        rinse = [("click", "Add Rinse"), ("wait", 0.2)]
+        start = rinse * 2 + [("click", "Play")]
+        for button, notes in [("Add Rinse", "CD"), ("Pan 1: A", "AD"), ("Pan 2: B", "CB")]:
+            samples = listen("/?wash=cde-1x2--60--111-off", start + [("click", button), ("wait", 1)])
+            self.assertEqual([note_struck(samples, time) for time in [0.74, 0.94]], list(notes))
+
     def test_changes_that_he_does_not_come_to_leave_the_sound_exactly_as_it_was(self):
         address, start = "/?wash=cdef-1x2-r1rarrz", [("click", "Play")]
         buttons = ["Add Rest", "Raise the stacks", "Add a stack", "Undo", "Redo", "Remove step 7"]

@@ -2,6 +2,7 @@
 import test_tabs { BrowserTab, css, open_tab, wait }
 import ./audio/sounds { Sound }
 import ./audio/speaker { Speaker }
+import ./rules/kitchen { Pan }
 import ./rules/notes { Note, spell }
 
 // The notes of the pans that are drawn in one part of the picture, such as ".rack".
@@ -26,11 +27,11 @@ pub Silent is Speaker {
 
   fn play_now(self, _sound: Sound) {}
 
-  fn play_at(self, _sound: Sound, _time: F64) {}
+  fn play_at(self, _sound: Sound, _time: F64, _pan: Pan?) {}
 
   fn call_off_after(self, _time: F64) {}
 
-  fn retune_after(self, _time: F64, _note: Note) {}
+  fn retune_after(self, _time: F64, _melody: [Note]) {}
 }
 
 // The sounds that weren't called off, as they were last tuned, in the order that they're due. That
@@ -46,10 +47,11 @@ pub fn timed_sounds() -> List<(F64, Sound)> {
 
     retuning =
       retunings.last_where(call => call.start_index > sent.start_index and time > call.args.time)
-    is_ring = sound is :ring(_)
-    kept.push(
-      (time, if is_ring and retuning is some(call) { :ring(call.args.note) } else { sound })
-    )
+    if sound is :ring(_) and sent.args.pan is some(pan) and retuning is some(call) {
+      kept.push((time, :ring(call.args.melody[pan])))
+    } else {
+      kept.push((time, sound))
+    }
   }
 
   kept.sorted_by(entry => entry.0)

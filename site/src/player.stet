@@ -100,10 +100,9 @@ pub fn follow_change() {
     @cycle = @cycle.carry_on(@place.begun, setup.layout, setup.routine) else return go_to(0)
   }
 
-  // This beat's sounds have been sent already, so a pan in the air may need another note.
-  if @latest_beat?.outcome.ringing() is some(pan) {
-    Speaker.retune_after(@moved_at, setup.melody[pan])
-  }
+  // This beat's sounds have been sent already, so a pan in the air may need another note. After a
+  // jump, so may the pans of earlier beats.
+  Speaker.retune_after(@moved_at, setup.melody)
 }
 
 fn is_washing(setup: Setup) -> Bool {
@@ -142,6 +141,6 @@ fn send_sounds(onset: Onset, now: F64) {
   if @is_muted { return }
   beat = @cycle.beats.get(onset.beat) else return
   for sound in sounds_of(beat, bench.current.melody) {
-    Speaker.play_at(sound, now + onset.lands_in.float_seconds() * 1000.0)
+    Speaker.play_at(sound, now + onset.lands_in.float_seconds() * 1000.0, beat.outcome.ringing())
   }
 }

@@ -1,5 +1,6 @@
 // Sends sounds to the browser's Web Audio. It's behind a port, so that tests can listen in.
 import browser
+import ../rules/kitchen { Pan }
 import ../rules/notes { Note }
 import ./sounds { Sound }
 import ./synth { render, room_echo, sample_rate }
@@ -9,14 +10,15 @@ pub port Speaker {
   wake()
   play_now(sound: Sound)
 
-  // The time is in milliseconds, on the clock that frames are timed by.
-  play_at(sound: Sound, time: F64)
+  // The time is in milliseconds, on the clock that frames are timed by. `pan` is the one that rings
+  // then, if one does.
+  play_at(sound: Sound, time: F64, pan: Pan?)
 
   // Takes back the sounds that were sent for later than this. One that has begun rings on.
   call_off_after(time: F64)
 
-  // Gives this note to a ring that was sent for later than this, unless it has begun.
-  retune_after(time: F64, note: Note)
+  // Gives each ring that was sent for later than this its own pan's note, unless it has begun.
+  retune_after(time: F64, melody: [Note])
 }
 
 // Two beats that are closer than this, in seconds, are heard as one.
@@ -25,7 +27,7 @@ const closest_beats = 0.03
 data Rig { context: AudioContext, input: GainNode }
 
 // A sound that was sent ahead, with its time on the frame clock and on the audio clock.
-data Booking { sound: Sound, source: AudioBufferSourceNode, time: F64, when: F64 }
+data Booking { sound: Sound, pan: Pan?, source: AudioBufferSourceNode, time: F64, when: F64 }
 
 var rig: Rig? = none
 var bookings = List<Booking>()
@@ -41,11 +43,11 @@ pub WebAudio is Speaker {
 
   fn play_now(self, sound: Sound) { _ = start(sound, 0.0) }
 
-  fn play_at(self, sound: Sound, time: F64) { book(sound, time) }
+  fn play_at(self, sound: Sound, time: F64, pan: Pan?) { book(sound, time, pan) }
 
   fn call_off_after(self, time: F64) { call_off(booking => booking.time > time) }
 
-  fn retune_after(self, time: F64, note: Note) { retune(time, note) }
+  fn retune_after(self, time: F64, melody: [Note]) { retune(time, melody) }
 }
 
 fn wake_rig() {
@@ -84,23 +86,24 @@ fn audio_time(frame_time: F64) -> F64 {
   max(frame_time / 1000.0 + @clock_lead, 0.0)
 }
 
-fn book(sound: Sound, time: F64) {
+fn book(sound: Sound, time: F64, pan: Pan?) {
   when = audio_time(time)
 
   // While the audio clock is stopped, every beat gets the same time on it. Each takes the place of
   // the one before, or they'd all sound together when it started again.
   call_off(booking => booking.time < time and booking.when > when - closest_beats)
-  if start(sound, when) is some(source) { @bookings.push(Booking { sound, source, time, when }) }
+  if start(sound, when) is some(source) { @bookings.push(Booking { sound, pan, source, time, when }) }
 }
 
 // A pan can land between the last frame and the change. Only the audio clock can tell, and then it
 // mustn't ring again.
-fn retune(time: F64, note: Note) {
+fn retune(time: F64, melody: [Note]) {
   now = @rig?.context.current_time else return
   for edit booking in @bookings {
-    if booking.time > time and booking.when > now and booking.sound is :ring(was) and was != note {
+    if booking.time <= time or booking.when <= now { continue }
+    if booking.pan is some(pan) and booking.sound is :ring(was) and was != melody[pan] {
       booking.source.stop()
-      booking.sound = :ring(note)
+      booking.sound = :ring(melody[pan])
       booking.source = start(booking.sound, booking.when) else panic("a booking has a rig")
     }
   }

@@ -1,6 +1,6 @@
-import test_tabs { BrowserTab, css, open_tab, wait }
+import test_tabs { BrowserTab, css, open_blank_tab, open_tab, wait }
 import ../audio/speaker { Speaker }
-import ../helpers { Silent, pans_in, write_routine }
+import ../helpers { Silent, pans_in, timed_sounds, write_routine }
 
 with test_tabs, Speaker = Silent {}
 
@@ -67,4 +67,61 @@ test "a pointer that trembles on one beat while the cycle plays sounds it only o
   }
 
   expect Speaker.play_at.calls.count(call => call.args.sound == :ring(:d)) == 1
+}
+
+// A phone, scrolled to the chart. Its eight beats end at 159.5, 255, and so on up to 828.
+fn open_scale() -> BrowserTab {
+  tab = open_blank_tab()
+  tab.add_touch_screen()
+  tab.resize(390, 844)
+  tab.set_frame_rate(10)
+  tab.visit("/?wash=cdefgabC-1x2-r-60--11111111-off")
+  tab.scroll_by(css(".journeys"), 0.0, 5000.0)
+  tab
+}
+
+fn open_two_beats_in() -> BrowserTab {
+  tab = open_scale()
+  for _ in 0..2 { tab.press(".") }
+  wait(2500ms)
+  tab
+}
+
+// Puts a finger on the chart, and slides it through the other points. Says whether that scrolled.
+fn swipe(tab: BrowserTab, points: [(F64, F64)]) -> Bool {
+  drawing = css(".journeys")
+  tab.finger_down(drawing, points[0].0, points[0].1)
+  top = tab.bounding_box(drawing).y
+  for (x, y) in points[1..] { tab.finger_move(drawing, x, y) }
+  tab.finger_up()
+  tab.bounding_box(drawing).y != top
+}
+
+test "a swipe down from the chart scrolls the page, and the tune goes on in time" {
+  set_time_limit(120s)
+  tab = open_scale()
+  tab.press("p")
+  wait(1900ms)
+  expect swipe(tab, [(732.0, 20.0), (732.0, 220.0)])
+  wait(6500ms)
+  rings = timed_sounds().filter_map(((time, sound)) => (time, try sound.note()))
+  expect rings.map(((time, note)) => "{note.label}{((time - rings[0].0) / 1000.0).to_fixed(2)}")
+    == ["C0.00", "D1.00", "E2.00", "F3.00", "G4.00", "A5.00", "B6.00", "C′7.00"]
+}
+
+test "a finger that scrolls keeps the place, one that taps jumps, and one that drags across winds" {
+  set_time_limit(120s)
+  tab = open_two_beats_in()
+  expect swipe(tab, [(732.0, 20.0), (732.0, 220.0)])
+  expect pans_in(tab, ".rack") == "C D"
+
+  tab.scroll_by(css(".journeys"), 0.0, 5000.0)
+  expect not swipe(tab, [(732.0, 20.0)])
+  expect pans_in(tab, ".rack") == "C D E F G A B"
+
+  tab.finger_down(css(".journeys"), 732.0, 20.0)
+  tab.finger_move(css(".journeys"), 446.0, 20.0)
+  expect pans_in(tab, ".rack") == "C D E F"
+  tab.finger_up()
+  expect pans_in(tab, ".rack") == "C D E F"
 }

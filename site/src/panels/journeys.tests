@@ -125,3 +125,39 @@ test "a finger that scrolls keeps the place, one that taps jumps, and one that d
   tab.finger_up()
   expect pans_in(tab, ".rack") == "C D E F"
 }
+
+test "whichever way a finger sets off from the chart, it never both scrolls and winds" {
+  set_time_limit(120s)
+  tab = open_two_beats_in()
+
+  // The browser makes up its mind after about 15 pixels, which is 36 in the chart's units.
+  reach = each(25.0, 37.0, 90.0)
+  var scrolls = 0
+  for (across, down) in [(-1.0, 0.0), (0.75, 0.7), (-0.7, 0.75), (0.3, 1.0), (0.7, -0.75)] {
+    tab.scroll_by(css(".journeys"), 0.0, 5000.0)
+    before = pans_in(tab, ".rack")
+    (x, y) = (if before == "C D" { 637.0 } else { 255.0 }, 60.0)
+    bend = (x + across * reach, y + down * reach)
+    if swipe(tab, [(x, y), bend, (bend.0, 220.0)]) {
+      scrolls += 1
+      expect pans_in(tab, ".rack") == before
+    }
+  }
+
+  expect scrolls > 0
+}
+
+test "wherever a swipe that scrolls begins, it leaves the place, the tempo and the setup alone" {
+  set_time_limit(120s)
+  tab = open_two_beats_in()
+  (picture, address) = (tab.name_of(css(".scene")), tab.address())
+  for part in ["Tempo", "Step forward", "Add Rest", "Remove step 1", "Pan 1: A", css(".journeys")] {
+    tab.finger_down(part, 15.0, 10.0)
+    top = tab.bounding_box(css("main")).y
+    tab.finger_move(part, 15.0, if top < 0.0 { 110.0 } else { -90.0 })
+    tab.finger_up()
+    wait(1s)
+    expect tab.bounding_box(css("main")).y != top
+    expect (tab.name_of(css(".scene")), tab.address()) == (picture, address)
+  }
+}

@@ -36,7 +36,10 @@ has up to 120 steps and repeats until every pan is racked.
 - **Keep time** lets a request have a rhythm too. Each place gets a length of 1 to 4 counts.
 - **Variations** shows what the shortest routines make of your melody.
 - **Chef's tickets** are eight puzzles. Your best scores stay in the browser.
-- **Journeys** charts each pan's way through the stacks. Drag on it to wind the cycle.
+- **Journeys** charts each pan's way through the stacks. Click it to jump, or drag across it to wind
+  the cycle.
+- **A swipe that scrolls** changes nothing. So on Journeys and on Tempo, a finger or a pen only acts
+  once it lifts, or has gone 16 px across.
 - **Copy link** shares the melody, stacks, routine, tempo and request, and **Save sound** downloads
   two cycles as a WAV file, of up to five minutes.
 - **How it works** lists the keys. While the list of songs or a length has the focus, it takes them
@@ -186,6 +189,7 @@ twice, and has a length for each place. That a good link opens is only tested.
 - That the real speaker sounds each note, at its pitch and on its beat, with the clatter and without
   clipping. test/listen.py renders the built page's Web Audio in Chromium, on a clock of its own,
   which it also stops and slows. It doesn't try a sound card, and nobody has listened by ear yet.
+- That a swipe that scrolls changes nothing. The touch screen is Chromium's emulated one.
 - The picture, the chart, the controls, links, scores and the WAV file.
 
 ## The code

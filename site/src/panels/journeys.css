@@ -1,10 +1,5 @@
-.journeys {
-  display: block;
-  width: 100%;
-  cursor: ew-resize;
-  touch-action: pan-y;
-  user-select: none;
-}
+.winder { cursor: ew-resize; touch-action: pan-y; user-select: none; }
+.journeys { display: block; width: 100%; }
 
 text { dominant-baseline: central; }
 .lane { fill: var(--well); }

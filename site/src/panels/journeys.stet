@@ -3,6 +3,7 @@ import ../bench
 import ../chart { Chart }
 import ../player
 import ../rules/notes { Note }
+import ./finger { finger }
 import ./parts { kind_of }
 
 live plan = Chart { layout: bench.current.layout, beat_count: bench.washed.beats.size }
@@ -11,10 +12,13 @@ live threads = @plan.threads(bench.washed)
 pub view JourneysPanel() {
   // The beat that the pointer is held on, while it's down.
   var held: Int? = none
+  live pointer = finger()
+
+  fn beat_under(event: PointerEvent) -> Int { @plan.beat_near(event.x * chart.width / event.width) }
 
   // Going to the same beat at every twitch of the pointer would sound it over and over.
   fn scrub(event: PointerEvent) {
-    beat = @plan.beat_near(event.x * chart.width / event.width)
+    beat = beat_under(event)
     if @held != beat { player.go_to(beat) }
     @held = beat
   }
@@ -24,37 +28,57 @@ pub view JourneysPanel() {
       <h2>"Journeys"</h2>
       <p>"Each thread is a pan. Drag across to wind through the cycle."</p>
     </header>
-    <svg
-      class="journeys"
-      viewBox="0 0 {chart.width} {@plan.height()}"
-      role="img"
-      aria-label="Each pan’s way from the hatch to the rack"
-      on.pointerdown={if event.button == 0 { scrub(event) }}
-      on.pointermove={if @held is not none { scrub(event) }}
-      on.pointerup={@held = none}
-      on.pointercancel={@held = none}
+    <div
+      class="winder"
+      role="presentation"
+      on.pointerdown={
+        @pointer.down(event)
+        if event.button == 0 and not @pointer.may_scroll { scrub(event) }
+      }
+      on.pointermove={if @pointer.move(event) or @held is not none { scrub(event) }}
+      on.pointerup={
+        @pointer.up()
+        @held = none
+      }
+      on.pointercancel={
+        @pointer.cancel()
+        @held = none
+      }
+      // A finger that only stops the page from coasting is lifted too, but makes no click.
+      on.click={if @pointer.has_tapped { player.go_to(beat_under(event)) }}
     >
-      <Lanes/>
-      <Beats/>
-      <path
-        class="playhead"
-        class.off-course={player.is_off_course}
-        d="M {@plan.x(player.position)} 2 V {@plan.height()}"
-      />
-      for thread in @threads {
-        note = bench.current.melody[thread.pan]
-        <g class="note-{note.name}">
-          <path class="casing" d={thread.path}/>
-          <path class="thread" d={thread.path}/>
-        </g>
-      }
-      for thread in @threads {
-        note = bench.current.melody[thread.pan]
-        <g class="start"><Knot note={note} x={thread.start_x} y={chart.hatch_y}/></g>
-        <g class="finish"><Knot note={note} x={thread.end_x} y={@plan.y(:rack(0))}/></g>
-      }
-    </svg>
+      <Drawing/>
+    </div>
   </section>
+}
+
+view Drawing() {
+  <svg
+    class="journeys"
+    viewBox="0 0 {chart.width} {@plan.height()}"
+    role="img"
+    aria-label="Each pan’s way from the hatch to the rack"
+  >
+    <Lanes/>
+    <Beats/>
+    <path
+      class="playhead"
+      class.off-course={player.is_off_course}
+      d="M {@plan.x(player.position)} 2 V {@plan.height()}"
+    />
+    for thread in @threads {
+      note = bench.current.melody[thread.pan]
+      <g class="note-{note.name}">
+        <path class="casing" d={thread.path}/>
+        <path class="thread" d={thread.path}/>
+      </g>
+    }
+    for thread in @threads {
+      note = bench.current.melody[thread.pan]
+      <g class="start"><Knot note={note} x={thread.start_x} y={chart.hatch_y}/></g>
+      <g class="finish"><Knot note={note} x={thread.end_x} y={@plan.y(:rack(0))}/></g>
+    }
+  </svg>
 }
 
 view Lanes() {

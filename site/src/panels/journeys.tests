@@ -50,7 +50,8 @@ test "dragging across the chart winds the kitchen, until it's let go" {
 
 test "an interrupted touch stops the winding" {
   tab = open_swap()
-  tab.finger_down(css(".journeys"), 640.0, 100.0)
+  tab.finger_down(css(".journeys"), 260.0, 100.0)
+  tab.finger_move(css(".journeys"), 640.0, 100.0)
   tab.cancel_touch()
   tab.point_at(css(".journeys"), 70.0, 100.0)
   expect pans_in(tab, ".sink") == "C"
@@ -138,7 +139,7 @@ test "whichever way a finger sets off from the chart, it never both scrolls and 
     before = pans_in(tab, ".rack")
     (x, y) = (if before == "C D" { 637.0 } else { 255.0 }, 60.0)
     bend = (x + across * reach, y + down * reach)
-    if swipe(tab, [(x, y), bend, (bend.0, 220.0)]) {
+    if swipe(tab, [(x, y), bend, (bend.0, 170.0)]) {
       scrolls += 1
       expect pans_in(tab, ".rack") == before
     }
@@ -154,10 +155,22 @@ test "wherever a swipe that scrolls begins, it leaves the place, the tempo and t
   for part in ["Tempo", "Step forward", "Add Rest", "Remove step 1", "Pan 1: A", css(".journeys")] {
     tab.finger_down(part, 15.0, 10.0)
     top = tab.bounding_box(css("main")).y
-    tab.finger_move(part, 15.0, if top < 0.0 { 110.0 } else { -90.0 })
+    tab.finger_move(part, 15.0, if top < 0.0 { 50.0 } else { -30.0 })
     tab.finger_up()
     wait(1s)
     expect tab.bounding_box(css("main")).y != top
     expect (tab.name_of(css(".scene")), tab.address()) == (picture, address)
   }
+}
+
+test "a finger still sets the tempo, by a tap or while it drags across" {
+  set_time_limit(120s)
+  tab = open_scale()
+  width = tab.bounding_box("Tempo").width
+  tab.finger_down("Tempo", width - 2.0, 10.0)
+  tab.finger_up()
+  expect tab.address().contains("-480-")
+  tab.finger_down("Tempo", width - 8.0, 10.0)
+  tab.finger_move("Tempo", 0.0, 10.0)
+  expect tab.address().contains("-60-")
 }

@@ -4,6 +4,7 @@ import ../bench
 import ../player
 import ../playhead { fastest, slowest }
 import ../words { narrate }
+import ./finger { finger }
 import ./parts { IconButton }
 
 pub view Transport() {
@@ -29,23 +30,49 @@ pub view Transport() {
         "All racked. Here comes the next lot."
       }
     </p>
-    <label class="tempo">
-      <span>"Tempo"</span>
-      <input
-        type="range"
-        aria-label="Tempo"
-        min={slowest}
-        max={fastest}
-        step="10"
-        value={player.tempo}
-        on.input={player.set_tempo(value)}
-      />
-      <b class="number" aria-hidden="true">{player.tempo}</b>
-    </label>
+    <TempoSlider/>
     <IconButton
       label={if player.is_muted { "Unmute" } else { "Mute" }}
       icon={if player.is_muted { icons.volume_x } else { icons.volume_2 }}
       on.click={player.toggle_mute()}
     />
   </div>
+}
+
+// The browser moves a slider as soon as a finger is on it, even one that goes on to scroll.
+view TempoSlider() {
+  var waiting: Int? = none
+  live shown: Int = @waiting else player.tempo
+  live pointer = finger()
+
+  fn settle() {
+    if not @pointer.may_scroll and @waiting.take() is some(tempo) { player.set_tempo(tempo) }
+  }
+
+  <label class="tempo">
+    <span>"Tempo"</span>
+    <input
+      type="range"
+      aria-label="Tempo"
+      min={slowest}
+      max={fastest}
+      step="10"
+      value={@shown}
+      on.input={
+        @waiting = value
+        settle()
+      }
+      on.pointerdown={@pointer.down(event)}
+      on.pointermove={if @pointer.move(event) { settle() }}
+      on.pointerup={
+        @pointer.up()
+        settle()
+      }
+      on.pointercancel={
+        @pointer.cancel()
+        @waiting = none
+      }
+    />
+    <b class="number" aria-hidden="true">{@shown}</b>
+  </label>
 }

@@ -1,4 +1,4 @@
-import test_tabs { css, open_tab, role, wait }
+import test_tabs { css, open_blank_tab, open_tab, role, wait }
 import ../audio/speaker { Speaker }
 import ../helpers { Silent, pans_in, promised_tune, steps, write_routine }
 
@@ -83,6 +83,29 @@ test "a step is moved by dragging or by the keys" {
   wait(1s)
   expect steps(tab) == "Rest, Rinse, Stack 1" and tab.is_focused("Move step 3, Stack 1")
   expect tab.is_visible("Play")
+}
+
+test "a finger drops a step at the front of a row, however it trembles there" {
+  set_time_limit(120s)
+  tab = open_blank_tab()
+  tab.add_touch_screen()
+  tab.resize(390, 844)
+  tab.visit("/?wash=cde-1x2-rzz1rar")
+  (list, rows) = (tab.bounding_box(css(".steps")), tab.bounding_boxes(css(".sortable-row")))
+  expect rows[3].x == rows[0].x and rows[3].y > rows[0].y
+
+  y = rows[3].y - list.y + 15.0
+  tab.finger_down(css(".steps"), rows[4].x - list.x + 35.0, y)
+  wait(700ms)
+  x = each(12.0, 22.0, 32.0, 42.0)
+  for tremble in [0.0, 2.0, -1.0] {
+    tab.finger_move(css(".steps"), x + tremble, y)
+    wait(100ms)
+  }
+
+  tab.finger_up()
+  expect steps(tab) == "Rinse, Rest, Rest, Rinse, Stack 1, Unstack 1, Rinse"
+  expect promised_tune(tab) == "C D E"
 }
 
 test "pressing Enter twice on a step's Remove takes out that step and the next" {

@@ -108,6 +108,36 @@ test "a finger drops a step at the front of a row, however it trembles there" {
   expect promised_tune(tab) == "C D E"
 }
 
+test "wherever a step is held, the gap stays under the pointer, and the step lands in it" {
+  set_time_limit(120s)
+  var names: List<Text> = ["Rest", "Unstack 1", "Rinse", "Rest", "Stack 1", "Rinse", "Unstack 1"]
+  (width, from, to) = each((320, 0, 4), (360, 6, 0), (390, 5, 3), (1280, 3, 6))
+  tab = open_tab("/?wash=cde-1x2-zarz1ra")
+  tab.set_frame_rate(10)
+  tab.resize(width, 1000)
+  (list, rows) = (tab.bounding_box(css(".steps")), tab.bounding_boxes(css(".sortable-row")))
+
+  // A step is aimed by its middle, so it's held there.
+  start = rows[from]
+  tab.point_at(css(".steps"), start.x + start.width / 2.0 - list.x, start.y + 16.0 - list.y)
+  tab.pointer_down()
+  for row in rows + [rows[to]] {
+    for part in [0.9, 0.1] {
+      (x, y) = (row.x + row.width * part, row.y + row.height / 2.0)
+      for tremble in [0.0, 1.0] {
+        tab.point_at(css(".steps"), x + tremble - list.x, y - list.y)
+        gap = tab.bounding_box(css(".sortable-gap"))
+        expect gap.x <= x <= gap.x + gap.width and gap.y <= y <= gap.y + gap.height
+      }
+    }
+  }
+
+  tab.pointer_up()
+  moved = names.remove(from)
+  names.insert(to, moved)
+  expect steps(tab) == names.join(", ")
+}
+
 test "pressing Enter twice on a step's Remove takes out that step and the next" {
   tab = open_tab("/?wash=cde-1x1-r1ar")
   tab.press_in("Remove step 1", "enter")

@@ -1,8 +1,14 @@
 .steps { padding: 0.5rem; border-radius: 10px; background: var(--well); outline: none; }
 .steps .hint { margin: 0.375rem; }
 
-/* The rows and their handles are extra/sortable's. */
-.steps :global(.sortable) { gap: 0.3125rem; min-height: 0; }
+/* The rows and their handles are extra/sortable's. It gives the gap the place of the step that's
+   under the lifted one, so the places mustn't shift with the order, or the gap would jump about. */
+.steps :global(.sortable) {
+  display: grid;
+  grid-template-columns: repeat(auto-fill, minmax(clamp(6.125rem, 31%, 6.75rem), 1fr));
+  gap: 0.3125rem;
+  min-height: 0;
+}
 
 .steps :global(.sortable-row) {
   gap: 0;
@@ -30,7 +36,10 @@
 
 .step {
   display: flex;
+  flex: 1;
   align-items: center;
+  justify-content: space-between;
+  min-width: 0;
   font-size: 0.8125rem;
   font-weight: 600;
   white-space: nowrap;
@@ -40,8 +49,9 @@
 
 .remove {
   display: grid;
-  place-items: center;
-  width: 1.5rem;
+  flex: 0 1 1.5rem;
+  place-content: center;
+  min-width: 0;
   height: 1.875rem;
   color: inherit;
   opacity: 0.55;

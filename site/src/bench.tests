@@ -192,6 +192,42 @@ test "a pan in the air lands and is heard, even if its step is removed" {
   expect rings() == "C2 D4 E7"
 }
 
+// A click on a step needs a layout, which would move a test to Chromium.
+fn remove(tab: BrowserTab, step: Int) { tab.press_in("Remove step {step}", "space") }
+
+test "when his own step is removed, he goes on with the next, though it's just like it" {
+  tab = play("cdefgabC-1x2-rr1rar")
+  wait(6400ms)
+  remove(tab, 1)
+  wait(6s)
+  expect rings() == "C1 D2 F4 E6 G7 A8 C′10 B12"
+}
+
+test "a removal that would have every pan where it is takes him into the new routine's cycle" {
+  tab = play("cdef-1x3-111rararar")
+  wait(1400ms)
+  remove(tab, 1)
+  wait(8s)
+  expect rings() == "E3 D5 C7 F9" and promised_tune(tab) == "E D C F"
+}
+
+test "removing his own step and undoing that doesn't make him do it twice" {
+  set_time_limit(120s)
+  tab = play("cdefgab-1x2-1rar")
+  wait(5400ms)
+  tab.press("t")
+  wait(4s)
+  remove(tab, 1)
+  tab.click("Undo")
+  if each(false, true) {
+    tab.click("Redo")
+    tab.click("Undo")
+  }
+
+  wait(9s)
+  expect rings() == "D2 C4 F6 E8 A11 G13 B18"
+}
+
 test "a change in the breath between cycles neither rings a pan nor moves the next cycle" {
   tab = play("cd-1x2-r")
   wait(Duration.from_ms(each(1400, 2400, 7400)))

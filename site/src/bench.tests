@@ -419,3 +419,69 @@ test "however quickly it's jumped about and changed, a pan only rings its own, l
     }
   }
 }
+
+type Edit = remove_before | remove_own | remove_next | remove_first | add | undo | redo | go_on
+type Edits = List<Edit> where it.size <= 12
+
+// The step that the page says he's doing, from 0.
+fn narrated_step(tab: BrowserTab) -> Int? {
+  words = try tab.texts(css(".narration"))[0].strip_prefix("Step ")
+  (try words.cut(':').0.to_int()) - 1
+}
+
+// The model names each step by when it was written, and so can tell those that are alike apart.
+test "whatever is removed, undone and redone, he does each step that's left once in its turn" (
+  edits: Edits,
+) {
+  set_time_limit(120s)
+  tab = open_tab("/?wash=cdefgabCDE-1x2-rrzz-300--1111111111-off")
+  tab.set_frame_rate(10)
+  tab.click("Play")
+  wait(2s)
+
+  var names: List<Int> = [0, 1, 2, 3], written = 4
+  var undone = List<List<Int>>(), done = List<List<Int>>()
+  var own = narrated_step(tab) else panic("he's at work"), has_joined_cycle = false
+  for change in [Edit.add] + edits + [Edit.go_on] {
+    next = names.count(name => name <= own)
+    match change {
+      :go_on => {
+        wait(200ms)
+        step = narrated_step(tab) else return
+        expect has_joined_cycle or step == next % names.size
+        (own, has_joined_cycle) = (names[step], false)
+        continue
+      }
+      :undo => if done.pop() is some(earlier) {
+        tab.press("ctrl+z")
+        undone.push(replace(edit names, earlier))
+      }
+      :redo => if undone.pop() is some(later) {
+        tab.press("ctrl+shift+z")
+        done.push(replace(edit names, later))
+      }
+      :add => {
+        tab.press("t")
+        done.push(replace(edit names, names + [written]))
+        undone.clear()
+        written += 1
+      }
+      else => {
+        index = match change {
+          :remove_before => next - 2
+          :remove_own => next - 1
+          :remove_next => next
+          else => 0
+        }
+
+        if not (0 <= index < names.size) { continue }
+        remove(tab, index + 1)
+        done.push(replace(edit names, names[..index] + names[index + 1..]))
+        undone.clear()
+      }
+    }
+
+    // A cycle that has every pan where it is has its own idea of the next step.
+    if tab.count(css(".off-course")) == 0 { has_joined_cycle = true }
+  }
+}

@@ -92,7 +92,9 @@ fn book(sound: Sound, time: F64, pan: Pan?) {
   // While the audio clock is stopped, every beat gets the same time on it. Each takes the place of
   // the one before, or they'd all sound together when it started again.
   call_off(booking => booking.time < time and booking.when > when - closest_beats)
-  if start(sound, when) is some(source) { @bookings.push(Booking { sound, pan, source, time, when }) }
+  if start(sound, when) is some(source) {
+    @bookings.push(Booking { sound, pan, source, time, when })
+  }
 }
 
 // A pan can land between the last frame and the change. Only the audio clock can tell, and then it

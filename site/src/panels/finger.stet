@@ -26,7 +26,8 @@ pub helper finger() {
   // Returns true for the move that shows it to be dragging across.
   pub fn move(event: PointerEvent) -> Bool {
     :down(id, x, y) = @touch else return false
-    is_across = id == event.id and (event.client_x - x).abs() > max(slop, (event.client_y - y).abs())
+    is_across =
+      id == event.id and (event.client_x - x).abs() > max(slop, (event.client_y - y).abs())
     if is_across { @touch = :none_waiting }
     is_across
   }

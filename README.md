@@ -84,6 +84,10 @@ variation or a ticket.
   with the step that was coming next, or with that step's number if the routine changed on both
   sides of him. If it was closing time, he goes back to step 1. Closing time then takes a whole lap
   of the new routine that gets nowhere. If his own step is removed, he still finishes it.
+- That holds for a removal among steps that are alike, too. If the step that was coming next is the
+  one that's removed, he goes on with the one after it. A step that Undo or Redo brings back waits
+  for the next lap if it's his own or is behind him. So a removal that's undone within the beat
+  leaves him with the step that he had next, unless the first rule takes him into the routine's cycle.
 - Rings and Journeys always show the new cycle from its start, so until this one is over they can
   differ from what's heard. The line on Journeys is dashed meanwhile. Dragging on it, or stepping
   back past the change, jumps into the cycle that it shows.
@@ -143,8 +147,13 @@ controls, the picture and the speaker follow those is only tested. REVIEWS.md li
   same place, and every pan still rings once in that cycle. The cycle can carry on whenever the new
   stacks hold the pans, and never otherwise. Once the last pan is on its way, no change makes the
   cycle longer or shorter.
-- **After such a change, the rules above hold for the new stacks and routine.** Where he picks up is
-  only tested: that it's the right step, and that he doesn't go straight to closing time.
+- **After such a change, the rules above hold for the new stacks and routine.** If he finishes from
+  where the pans are, he picks up at the step that's chosen for him, and not at closing time, unless
+  there's no routine.
+- **After one removal in a beat, the step that's chosen is the one that was coming next,** or the one
+  after it if that was removed. Undoing it in that beat chooses the step that he had before. Longer
+  runs of changes, the choice after other changes, and that the page hands over the right step are
+  only tested.
 - **A beat is given a note just when a pan reaches the rack,** and it's that pan's note. Retuning a
   pan in the air replaces the note afterwards. That's only tested, and so is the clatter.
 - **Playing skips no beat, repeats none and swaps none,** at any tempo or frame rate, unless you jump
@@ -200,7 +209,7 @@ It's all in site/src, apart from the script in test/ that listens to the built p
 
 | | |
 |-|-|
-| rules/ | The kitchen, a cycle, a rhythm and an offer, with their claims |
+| rules/ | The kitchen, a cycle, his place in a changing routine, a rhythm and an offer, with their claims |
 | search/ | The searches for routines and variations, which run in a worker |
 | audio/ | The synthesizer, the speaker and the WAV file |
 | playhead | The place in the cycle, and how a frame moves it on, with its claims |

@@ -6,20 +6,37 @@ import ./player
 import ./request
 import ./rules/kitchen { Layout, Move }
 import ./rules/setup { Routine, Setup, max_steps }
+import ./rules/slots { Slots }
 
-pub var current = address.work().setup
-var history = History<Setup>.new()
+data Version { setup: Setup, slots: Slots }
 
+var version = first_version(address.work().setup, 0)
+var history = History<Version>.new()
+
+// The latest number that was given to a slot or an edition. Undo doesn't take it back.
+var serial: Size = max_steps
+
+pub live current = @version.setup
+pub live slots = @version.slots
 pub live washed = @current.cycle()
 pub live tune = @current.tune()
 pub live can_undo = @history.can_undo()
 pub live can_redo = @history.can_redo()
 pub live is_routine_full = @current.routine.size == max_steps
 
+fn first_version(setup: Setup, edition: Int) -> Version {
+  Version { setup, slots: Slots(edition, setup.routine.size) }
+}
+
+fn next_serial() -> Size {
+  @serial += 1
+  @serial
+}
+
 // Every change comes through here, apart from Undo and Redo.
-fn change_to(setup: Setup) {
+fn change_to(next: Version) {
   pan_count = @current.melody.size
-  if setup != @current { @history.record(replace(edit @current, setup)) }
+  if next.setup != @current { @history.record(replace(edit @version, next)) }
   fit_request(pan_count)
 }
 
@@ -30,14 +47,15 @@ fn fit_request(pans_before: Int) {
 
 // A fresh piece of work is played from its start.
 pub fn load(setup: Setup) {
-  change_to(setup)
+  change_to(first_version(setup, next_serial()))
   player.go_to(0)
 }
 
 // A cycle that's playing carries on through a change like this, if it can.
-fn tinker(setup: Setup) {
-  change_to(setup)
-  player.follow_change()
+fn tinker(setup: Setup, new_slots: Slots) {
+  old_slots = @slots
+  change_to(Version { setup, slots: new_slots })
+  player.follow_change(old_slots)
 }
 
 pub fn perform(setup: Setup) {
@@ -46,22 +64,24 @@ pub fn perform(setup: Setup) {
 }
 
 pub fn undo() {
-  pan_count = @current.melody.size
-  if @history.undo(edit @current) { player.follow_change() }
+  (pan_count, old_slots) = (@current.melody.size, @slots)
+  if @history.undo(edit @version) { player.follow_change(old_slots) }
   fit_request(pan_count)
 }
 
 pub fn redo() {
-  pan_count = @current.melody.size
-  if @history.redo(edit @current) { player.follow_change() }
+  (pan_count, old_slots) = (@current.melody.size, @slots)
+  if @history.redo(edit @version) { player.follow_change(old_slots) }
   fit_request(pan_count)
 }
 
 // Unless the cycle is playing, the dishwasher acts out the new step.
 pub fn add_step(move: Move) {
   routine = Routine.of(@current.routine + [move]) else return
-  change_to(Setup { ..@current, routine })
-  if player.is_looping { player.follow_change() } else { act_out(routine.size - 1) }
+  (setup, new_slots) = (Setup { ..@current, routine }, @slots.with_added(next_serial()))
+  if player.is_looping { return tinker(setup, new_slots) }
+  change_to(Version { setup, slots: new_slots })
+  act_out(routine.size - 1)
 }
 
 fn act_out(step: Int) {
@@ -74,22 +94,26 @@ fn act_out(step: Int) {
 
 pub fn remove_step(index: Int) {
   if not (0 <= index < @current.routine.size) { return }
-  set_routine(@current.routine[..index] + @current.routine[index + 1..])
+  routine = @current.routine[..index] + @current.routine[index + 1..]
+  tinker(Setup { ..@current, routine }, @slots.without(index))
 
   // Stay at the same point of the first lap, ready for another try.
   if not player.is_looping { player.go_to(index) }
 }
 
-pub fn set_routine(routine: Routine) { tinker(Setup { ..@current, routine }) }
+pub fn reorder_steps(routine: Routine) {
+  if routine.size != @current.routine.size { panic("a move keeps the number of steps") }
+  tinker(Setup { ..@current, routine }, @slots)
+}
 
 pub fn clear_routine() { load(Setup { ..@current, routine: [] }) }
 
 pub fn tune_pan(pan: Int, note: Note) {
   var setup = copy @current
   setup.melody[pan] = note
-  tinker(setup)
+  tinker(setup, @slots)
 }
 
 pub fn set_melody(melody: Melody) { load(Setup { ..@current, melody }) }
 
-pub fn set_layout(layout: Layout) { tinker(Setup { ..@current, layout }) }
+pub fn set_layout(layout: Layout) { tinker(Setup { ..@current, layout }, @slots) }

@@ -228,6 +228,41 @@ test "removing his own step and undoing that doesn't make him do it twice" {
   expect rings() == "D2 C4 F6 E8 A11 G13 B18"
 }
 
+// The removal takes him into the shorter routine's own cycle, where his lap is over.
+test "Undo within the beat gives him back his step, wherever the removal had put him" {
+  tab = play("cdef-1x2-rzz")
+  wait(6400ms)
+  tab.press("t")
+  wait(2s)
+  remove(tab, each(2..=4))
+  expect tab.count(css(".off-course")) == 0
+  tab.click("Undo")
+  expect tab.count(css(".off-course")) == 1
+  wait(3s)
+  expect rings() == "C1 D4 E7 F11"
+}
+
+test "an Undo that would have every pan where it is takes him into that routine's cycle" {
+  tab = play("cde-1x2-rzz")
+  wait(3400ms)
+  tab.press("t")
+  wait(2s)
+  remove(tab, 2)
+  tab.click("Undo")
+  expect tab.count(css(".off-course")) == 0
+  wait(4s)
+  expect rings() == "C1 D4 E9"
+}
+
+test "a routine that Undo brings back whole is picked up by its moves" {
+  tab = play("cde-1x2-zr")
+  tab.click("Clear")
+  wait(1400ms)
+  tab.click("Undo")
+  wait(1s)
+  expect tab.is_visible("Step 1: a rest.") and pans_in(tab, ".rack") == "C D"
+}
+
 test "a change in the breath between cycles neither rings a pan nor moves the next cycle" {
   tab = play("cd-1x2-r")
   wait(Duration.from_ms(each(1400, 2400, 7400)))

@@ -4,8 +4,10 @@ import ./audio/sounds { sounds_of }
 import ./audio/speaker { Speaker }
 import ./bench
 import ./playhead { Onset, Playhead, Tempo, fastest, slowest }
+import ./rules/cycle { matching_step }
 import ./rules/notes { Note }
 import ./rules/setup { Setup }
+import ./rules/slots { Bookmark, Slots }
 import ./timing { beat_at }
 
 // A pause lets the pan that's in the air land first, so the player only ever stops between beats.
@@ -18,6 +20,7 @@ tested claim @cycle == bench.washed or (@is_off_course and is_washing(bench.curr
 
 var motion = Motion.stopped
 var place = Playhead.after(0)
+var bookmark = Bookmark()
 
 // When the place last moved on, by the frame clock. A sound for any later time is still in the air.
 var moved_at = 0.0
@@ -76,7 +79,7 @@ pub fn step_back() {
 // Jumps to where this many beats of the bench's cycle have been played, and goes on from there if
 // it was looping.
 pub fn go_to(beat: Int) {
-  if @is_off_course { Speaker.call_off_after(@moved_at) }
+  if @is_off_course { abandon_beat() }
   @cycle = bench.washed
   wind_to(beat)
 }
@@ -86,18 +89,26 @@ fn wind_to(beat: Int) {
   destination = Playhead.after(beat.clamp(0, @beat_count))
 
   // A pan that's in the air only lands if the jump is to the end of its own beat.
-  if destination.begun != @place.begun { Speaker.call_off_after(@moved_at) }
+  if destination.begun != @place.begun { abandon_beat() }
   @place = destination
   if not @is_looping { @motion = :stopped }
 }
 
+fn abandon_beat() {
+  Speaker.call_off_after(@moved_at)
+  @bookmark = Bookmark()
+}
+
 // Goes on from the same moment with the bench's new setup, if it's playing and the pans can stay
 // where they are. Otherwise it goes back to the start.
-pub fn follow_change() {
+pub fn follow_change(old_slots: Slots) {
   setup = bench.current
   if not @is_looping or setup.melody.size != @cycle.end().pan_count { return go_to(0) }
   if not is_washing(setup) {
-    @cycle = @cycle.carry_on(@place.begun, setup.layout, setup.routine) else return go_to(0)
+    old_step = @cycle.next_step(@place.begun)
+    step = @bookmark.follow(old_step, old_slots, bench.slots)
+      else matching_step(setup.routine, @cycle.routine, old_step)
+    @cycle = @cycle.carry_on(@place.begun, setup.layout, setup.routine, step) else return go_to(0)
   }
 
   // This beat's sounds have been sent already, so a pan in the air may need another note. After a
@@ -128,6 +139,7 @@ task keep_time {
     stop = if @motion is :going_to(beat) { some(beat) } else { none }
     if @place.advance(gap, @tempo, @beat_count, stop) is some(onset) {
       if onset.beat == 0 { @cycle = bench.washed }
+      @bookmark = Bookmark()
       send_sounds(onset, now)
     }
 

@@ -23,7 +23,7 @@ fn reorder(change: sortable.Move<Int>) {
   var reordered = copy @steps
   change.apply(edit reordered, step => step.id)
   for index, step in reordered { @row_ids[index] = step.id }
-  bench.set_routine(reordered.map(step => step.move))
+  bench.reorder_steps(reordered.map(step => step.move))
 }
 
 pub view RoutinePanel() {

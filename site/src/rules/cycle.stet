@@ -140,9 +140,16 @@ pub fn wash(layout: Layout, pan_count: PanCount, routine: [Move]) -> Cycle {
 }
 
 // The cycle to go on in, if the stacks and the routine become these once `begun` beats have begun.
-// It's none if the new stacks can't hold the pans that are stacked.
-pub fn Cycle.carry_on(self, begun: Size, layout: Layout, routine: [Move]) -> Cycle? {
-  require begun >= @resumed_at
+// It's none if the new stacks can't hold the pans that are stacked. If he has to finish from where
+// the pans are, he goes on with `next_step`, which is the routine's size at the end of a lap.
+pub fn Cycle.carry_on(
+  self,
+  begun: Size,
+  layout: Layout,
+  routine: [Move],
+  next_step: Size,
+) -> Cycle? {
+  require begun >= @resumed_at and next_step <= routine.size
 
   spec now = min(begun, @beats.size)
   claim terminates
@@ -170,6 +177,13 @@ pub fn Cycle.carry_on(self, begun: Size, layout: Layout, routine: [Move]) -> Cyc
   // Once the last pan is on its way, the cycle keeps its length, and so the next begins on time.
   claim if result is some(next) and @kitchen_after(now).is_done() { next.beats.size == now }
 
+  // From where the pans are, he picks up at that step, and not at closing time.
+  claim if result is some(next) and next.resumed_at > 0 and routine.size > 0 {
+    if next.beats.get(now) is some(beat) {
+      beat.cue == :step(if next_step < routine.size { next_step } else { 0 })
+    }
+  }
+
   played = min(begun, @beats.size)
   kitchen = try @kitchen_after(played).refitted(layout)
   fresh = wash(layout, kitchen.pan_count, routine)
@@ -183,7 +197,6 @@ pub fn Cycle.carry_on(self, begun: Size, layout: Layout, routine: [Move]) -> Cyc
   // The new routine has the pans elsewhere by now, so its own cycle could ring one twice, or never.
   var beats: List<Beat> = @beats[..played]
   edit last = beats[played - 1]
-  next_step = next_step_in(routine, @routine, last.cue)
   is_in_routine = next_step > 0 and routine[next_step - 1] == last.move
   last.cue = if is_in_routine { :step(next_step - 1) } else { :outdated(next_step) }
   last.after = kitchen
@@ -197,15 +210,19 @@ pub fn Cycle.carry_on(self, begun: Size, layout: Layout, routine: [Move]) -> Cyc
   cycle
 }
 
-// Finds the step that was to follow this cue in the routine that it's been changed to. At the end
-// of a lap, that's the routine's size.
-fn next_step_in(routine: [Move], old_routine: [Move], cue: Cue) -> Size {
-  next = match cue {
-    :step(index) => index + 1
-    :outdated(next_step) => next_step
-    :closing => 0
+// The step that's to come once `begun` beats have begun. At the end of a lap, that's the routine's
+// size.
+pub fn Cycle.next_step(self, begun: Size) -> Size {
+  match @beats[..min(begun, @beats.size)].last()?.cue {
+    some(:step(index)) => index + 1
+    some(:outdated(next_step)) => next_step
+    some(:closing) | none => 0
   }
+}
 
+// Finds the step that was to come next, going only by the moves, in a routine that has replaced the
+// old one whole.
+pub fn matching_step(routine: [Move], old_routine: [Move], next: Size) -> Size {
   (behind, ahead) = (old_routine[..next], old_routine[next..])
   if not routine.starts_with(behind) and routine.ends_with(ahead) {
     routine.size - ahead.size

@@ -57,8 +57,13 @@ test "closing time comes after the first whole lap that gets nowhere, and no soo
 
 const swap: List<Move> = [:stack(:one), :rinse, :unstack(:one), :rinse]
 
+fn replaced(cycle: Cycle, begun: Size, layout: Layout, routine: [Move]) -> Cycle? {
+  next_step = matching_step(routine, cycle.routine, cycle.next_step(begun))
+  cycle.carry_on(begun, layout, routine, next_step)
+}
+
 fn changed(cycle: Cycle, begun: Size, layout: Layout, routine: [Move]) -> Cycle {
-  cycle.carry_on(begun, layout, routine) else panic("the stacks should hold the pans")
+  replaced(cycle, begun, layout, routine) else panic("the stacks should hold the pans")
 }
 
 // Each beat's step, counted from 1, with "c" for closing time and "x" for one that's outdated.
@@ -120,9 +125,9 @@ test "smaller stacks only stop a cycle while they can't hold what's stacked" {
     wash(roomy, 5, [:stack(:two), :stack(:two), :unstack(:two), :rinse, :unstack(:two), :rinse])
   stops = List.filled_by(7, begun => begun)
   low = Layout { stack_count: 2, height: 1 }
-  expect stops.filter(begun => before.carry_on(begun, low, before.routine) is none) == [2]
+  expect stops.filter(begun => replaced(before, begun, low, before.routine) is none) == [2]
   narrow = Layout { stack_count: 1, height: 3 }
-  expect stops.filter(begun => before.carry_on(begun, narrow, before.routine) is none)
+  expect stops.filter(begun => replaced(before, begun, narrow, before.routine) is none)
     == [1, 2, 3, 4]
 }
 
@@ -141,7 +146,7 @@ test "through any changes, what has been played stands, and every pan rings once
     }
 
     begun += change.beats_later
-    next = cycle.carry_on(begun, change.layout, change.routine) else continue
+    next = replaced(cycle, begun, change.layout, change.routine) else continue
     expect next.carry_at(begun - 1) == cycle.carry_at(begun - 1)
     expect next.kitchen_after(begun).rack == rung_so_far
     expect next.end().rack.sorted() == List.filled_by(pan_count, pan => Int(pan))

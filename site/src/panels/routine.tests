@@ -138,6 +138,27 @@ test "wherever a step is held, the gap stays under the pointer, and the step lan
   expect steps(tab) == names.join(", ")
 }
 
+test "Undo puts a lifted step down unmoved, whether the keys or the mouse had lifted it" {
+  set_time_limit(120s)
+  tab = open_tab("/?wash=cdef-1x2-z1rar")
+  tab.click("Remove step 1")
+  wait(1s)
+  if each(true, false) {
+    tab.press_in("Move step 3, Unstack 1", "space")
+    for key in ["ctrl+z", "left", "space"] { tab.press(key) }
+  } else {
+    tab.hover("Move step 3, Unstack 1")
+    tab.pointer_down()
+    tab.point_at(css(".steps"), 230.0, 20.0)
+    tab.press("ctrl+z")
+    tab.point_at(css(".steps"), 20.0, 20.0)
+    tab.pointer_up()
+  }
+
+  wait(1s)
+  expect steps(tab) == "Rest, Stack 1, Rinse, Unstack 1, Rinse"
+}
+
 test "pressing Enter twice on a step's Remove takes out that step and the next" {
   tab = open_tab("/?wash=cde-1x1-r1ar")
   tab.press_in("Remove step 1", "enter")

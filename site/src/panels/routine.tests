@@ -159,6 +159,36 @@ test "Undo puts a lifted step down unmoved, whether the keys or the mouse had li
   expect steps(tab) == "Rest, Stack 1, Rinse, Unstack 1, Rinse"
 }
 
+// No two steps are alike, and Undo and Redo take back or repeat a change of each kind.
+test "however the routine changes while a step is lifted, no other step is moved" {
+  set_time_limit(120s)
+  (earlier, key) = each(
+    ("remove", "ctrl+z"),
+    ("remove and undo", "ctrl+shift+z"),
+    ("move", "ctrl+z"),
+    ("clear and undo", "t"),
+    ("remove", "backspace"),
+  )
+  tab = open_tab("/?wash=cdef-2x2-1ra2b")
+  tab.set_frame_rate(10)
+  if earlier.starts_with("remove") { tab.click("Remove step 1") }
+  if earlier.starts_with("clear") { tab.click("Clear") }
+  if earlier == "move" { tab.drag("Move step 1, Stack 1", "Move step 5, Unstack 2") }
+  if earlier.ends_with("undo") { tab.click("Undo") }
+  wait(1s)
+
+  names = tab.texts(css(".step .name"))
+  place = each(1, names.size - 1)
+  tab.press_in("Move step {place + 1}, {names[place]}", "space")
+  tab.press("left")
+  tab.press(key)
+  changed = tab.texts(css(".step .name"))
+  expect changed != names and tab.count(css(".lifted")) == 0
+  for then in ["left", "space", "left", "space"] { tab.press(then) }
+  expect tab.texts(css(".step .name")).filter(name => name != names[place])
+    == changed.filter(name => name != names[place])
+}
+
 test "pressing Enter twice on a step's Remove takes out that step and the next" {
   tab = open_tab("/?wash=cde-1x1-r1ar")
   tab.press_in("Remove step 1", "enter")

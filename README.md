@@ -33,6 +33,8 @@ has up to 120 steps and repeats until every pan is racked.
 
 - **A step is moved** by dragging it, by Space and the arrows on its handle, or by tapping two
   handles. The steps stand in even columns, and a dragged one takes the place that its middle is over.
+  **If the routine changes while a step is lifted, that step is put down unmoved,** and the focus
+  goes to it, or to the nearest step like it.
 - **Request a tune** takes the pans in any order, and looks for a routine. If the stacks can't make
   that tune, it says which note they stick at, and offers larger stacks that can.
 - **Keep time** lets a request have a rhythm too. Each place gets a length of 1 to 4 counts.

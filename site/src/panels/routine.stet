@@ -1,6 +1,6 @@
 // The editor for the routine.
 import icons { Icon }
-import extra/sortable { Sortable }
+import extra/sortable
 import ../bench
 import ../player
 import ../rules/kitchen { Move }
@@ -24,6 +24,22 @@ fn reorder(change: sortable.Move<Int>) {
   change.apply(edit reordered, step => step.id)
   for index, step in reordered { @row_ids[index] = step.id }
   bench.reorder_steps(reordered.map(step => step.move))
+}
+
+// extra/sortable has no way to put a row down from outside, so this counts up to start it afresh.
+var interruptions = 0
+
+// The focus goes with the old list, so it's given to the nearest step like the one that was lifted.
+action put_down(lifted: Step?) {
+  restart if running
+
+  @interruptions += 1
+  was = lifted else return
+  await next_draw()
+  alike = @steps.filter(step => step.move == was.move)
+  if alike.min_by(step => (step.index - was.index).abs()) is some(step) {
+    Window.focus_match(".sortable-handle", step.index)
+  }
 }
 
 pub view RoutinePanel() {
@@ -54,16 +70,7 @@ pub view RoutinePanel() {
           "Add steps with the buttons above. Try Stack 1, Rinse, Unstack 1, Rinse, which swaps each pair of notes."
         </p>
       } else {
-        <Sortable
-          items={@steps}
-          id={step => step.id}
-          name={step => "step {step.index + 1}, {move_name(step.move)}"}
-          label="Steps"
-          flow={:across}
-          on.move={reorder(value)}
-        >
-          view row(step) { <Chip step={step}/> }
-        </Sortable>
+        <StepList key={@interruptions} on.interrupt={put_down(value)}/>
       }
     </div>
     <p class="outcome">
@@ -74,6 +81,37 @@ pub view RoutinePanel() {
       </span>
     </p>
   </section>
+}
+
+// A lifted row is known by its id, which may be another step's once the routine has changed. So a
+// change interrupts a lift, or a press that may become one.
+view StepList(on.interrupt: Step?) {
+  var lifted: Step? = none
+  live board = sortable.board(
+    [@steps],
+    step => step.id,
+    step => "step {step.index + 1}, {move_name(step.move)}",
+    flow: :across,
+    on.move: reorder(value),
+  )
+
+  live is_lifting = @board.holding is not none
+
+  task note_lifted_step {
+    restart on @is_lifting
+
+    @lifted = @steps.first_where(step => @board.planned?.id == some(step.id))
+  }
+
+  task watch_routine {
+    restart on @routine
+
+    if @is_lifting or @board.is_pressed { on.interrupt(@lifted) }
+  }
+
+  <sortable.Column board={@board} index={0} label="Steps">
+    view row(step) { <Chip step={step}/> }
+  </sortable.Column>
 }
 
 view Chip(step: Step) {

@@ -146,6 +146,7 @@ test "Undo puts a lifted step down unmoved, whether the keys or the mouse had li
   if each(true, false) {
     tab.press_in("Move step 3, Unstack 1", "space")
     for key in ["ctrl+z", "left", "space"] { tab.press(key) }
+    expect tab.is_focused("Move step 4, Unstack 1")
   } else {
     tab.hover("Move step 3, Unstack 1")
     tab.pointer_down()

@@ -13,12 +13,6 @@ It's written in Stet, whose pages are experimental. It has only been tried in Ch
     stet prove            # proves the claims
     stet release          # writes the site to site/dist
 
-## Open question
-
-Should the cycle start again when smaller stacks can't hold the pans that are on them? It does, since
-carrying on with those stacks would break the brief's rules. The other way to keep them is to finish
-the cycle on the old stacks, but then the picture wouldn't show the change at once.
-
 ## Using it
 
 Press **Play**. Then change the melody, the stacks (up to three, and five high) or the routine, which
@@ -32,9 +26,9 @@ has up to 120 steps and repeats until every pan is racked.
 | Rest | Waits for a beat | |
 
 - **A step is moved** by dragging it, by Space and the arrows on its handle, or by tapping two
-  handles. The steps stand in even columns, and a dragged one takes the place that its middle is over.
-  **If the routine changes while a step is lifted, that step is put down unmoved,** and the focus
-  goes to it, or to the nearest step like it.
+  handles. The steps stand in even columns, and a dragged one takes the place that its middle is
+  over. **If the routine changes while a step is lifted, that step is put down unmoved,** and the
+  focus goes to it, or to the nearest step like it.
 - **Request a tune** takes the pans in any order, and looks for a routine. If the stacks can't make
   that tune, it says which note they stick at, and offers larger stacks that can.
 - **Keep time** lets a request have a rhythm too. Each place gets a length of 1 to 4 counts.
@@ -74,8 +68,8 @@ and Redo don't restore a request or a tempo.
 
 The cycle carries on through retuning a pan, changing Stacks or Height, adding, removing or moving
 a step, and Undo and Redo. Every beat falls just when it would have. A pan that's in the air lands
-on time, and rings its own note, which is the new one if it was retuned. The cycle starts again if you
-change the number of pans, by Undo and Redo too, choose a song, press Clear, or take an offer, a
+on time, and rings its own note, which is the new one if it was retuned. The cycle starts again if
+you change the number of pans, by Undo and Redo too, choose a song, press Clear, or take an offer, a
 variation or a ticket.
 
 **A change never moves a pan,** since that could rack one twice in a cycle, or not at all.
@@ -89,7 +83,8 @@ variation or a ticket.
 - That holds for a removal among steps that are alike, too. If the step that was coming next is the
   one that's removed, he goes on with the one after it. A step that Undo or Redo brings back waits
   for the next lap if it's his own or is behind him. So a removal that's undone within the beat
-  leaves him with the step that he had next, unless the first rule takes him into the routine's cycle.
+  leaves him with the step that he had next, unless the first rule takes him into the routine's
+  own cycle.
 - Rings and Journeys always show the new cycle from its start, so until this one is over they can
   differ from what's heard. The line on Journeys is dashed meanwhile. Dragging on it, or stepping
   back past the change, jumps into the cycle that it shows.
@@ -131,7 +126,7 @@ variation or a ticket.
 ## The rules, and how they're kept
 
 The proofs are about the cycle that the page works out, and about its place in that cycle. That the
-controls, the picture and the speaker follow those is only tested. REVIEWS.md lists the known bugs.
+controls, the picture and the speaker follow those is only tested. REVIEWS.md has what reviewers found.
 
 **Proved,** for every melody, size of stacks and routine:
 
@@ -203,6 +198,7 @@ twice, and has a length for each place. That a good link opens is only tested.
   clipping. test/listen.py renders the built page's Web Audio in Chromium, on a clock of its own,
   which it also stops and slows. It doesn't try a sound card, and nobody has listened by ear yet.
 - That a swipe that scrolls changes nothing. The touch screen is Chromium's emulated one.
+- That only the step that's lifted is moved, and that it lands in the gap, which doesn't jump about.
 - The picture, the chart, the controls, links, scores and the WAV file.
 
 ## The code

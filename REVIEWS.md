@@ -1,5 +1,8 @@
 # Reviews
 
+Bugs 1 to 5 below were fixed by the ticket "Five slips under my hands". It also settled that smaller
+stacks which can't hold their pans start the cycle again.
+
 ## 2027-01-09, of 7c428bf (after "Keep playing while I tinker")
 
 I tried the built page in Chromium, and logged the pitch and time of each sound that Web Audio

@@ -228,6 +228,16 @@ test "removing his own step and undoing that doesn't make him do it twice" {
   expect rings() == "D2 C4 F6 E8 A11 G13 B18"
 }
 
+test "undoing the removal of a like step just behind him doesn't make him repeat his own" {
+  tab = play("cdefg-1x2-rrz")
+  wait(4400ms)
+  tab.press("t")
+  remove(tab, 1)
+  tab.click("Undo")
+  wait(4s)
+  expect rings() == "C1 D2 E4 F5 G8"
+}
+
 // The removal takes him into the shorter routine's own cycle, where his lap is over.
 test "Undo within the beat gives him back his step, wherever the removal had put him" {
   tab = play("cdef-1x2-rzz")

@@ -37,7 +37,8 @@ has up to 120 steps and repeats until every pan is racked.
 - **Journeys** charts each pan's way through the stacks. Click it to jump, or drag across it to wind
   the cycle.
 - **A swipe that scrolls** changes nothing. So on Journeys and on Tempo, a finger or a pen only acts
-  once it lifts, or has gone 16 px across.
+  once it lifts, or has gone 16 px across. A finger that lands on Tempo to stop the page coasting
+  counts as a tap, and sets the tempo. On Journeys it does nothing.
 - **Copy link** shares the melody, stacks, routine, tempo and request, and **Save sound** downloads
   two cycles as a WAV file, of up to five minutes.
 - **How it works** lists the keys. While the list of songs or a length has the focus, it takes them
@@ -75,7 +76,7 @@ variation or a ticket.
 **A change never moves a pan,** since that could rack one twice in a cycle, or not at all.
 
 - If the new stacks and routine would have every pan where it is, and would carry the same one on
-  this beat, the dishwasher simply goes on in their cycle.
+  this beat, the dishwasher simply goes on in their cycle. This comes first, for Undo too.
 - Otherwise what's done stays done, and he finishes this cycle from where the pans are. He goes on
   with the step that was coming next, or with that step's number if the routine changed on both
   sides of him. If it was closing time, he goes back to step 1. Closing time then takes a whole lap

@@ -1,30 +1,11 @@
 // Changes that are made while the cycle plays.
 import test_tabs { BrowserTab, becomes_true, css, open_tab, wait }
 import ./audio/speaker { Speaker }
-import ./helpers { Silent, notes_heard, pans_in, promised_tune, steps, timed_sounds }
+import ./helpers {
+  Silent, notes_heard, pans_in, play, promised_tune, remove, rings, steps, timed_sounds,
+}
 
 with test_tabs, Speaker = Silent {}
-
-// Plays a link's setup at tempo 60, so that beat 2 runs from 1 s to 2 s, and lands at 1.7 s.
-fn play(code: Str) -> BrowserTab {
-  tab = open_tab("/?wash={code}")
-  tab.set_frame_rate(20)
-  tab.type("Tempo", "60")
-  tab.click("Play")
-  tab
-}
-
-// Each note that's heard and its beat, as in "C1 D2", counting on through later cycles. A note
-// that's off the beat shows its fraction.
-fn rings() -> Text {
-  first = Speaker.play_at.calls[0].args.time
-  timed_sounds()
-    .filter_map(((time, sound)) => {
-      beat = ((time - first) / 1000.0 + 1.0).to_fixed(3)
-      "{(try sound.note()).label}{beat.strip_suffix(".000") else beat}"
-    })
-    .join(" ")
-}
 
 test "a pan that's retuned ahead of the dishwasher rings its new note in this cycle and the next" {
   tab = play("cdefg-1x2-r")
@@ -191,9 +172,6 @@ test "a pan in the air lands and is heard, even if its step is removed" {
   wait(6s)
   expect rings() == "C2 D4 E7"
 }
-
-// A click on a step needs a layout, which would move a test to Chromium.
-fn remove(tab: BrowserTab, step: Int) { tab.press_in("Remove step {step}", "space") }
 
 test "when his own step is removed, he goes on with the next, though it's just like it" {
   tab = play("cdefgabC-1x2-rr1rar")

@@ -1,9 +1,28 @@
 // What the page tests share.
-import test_tabs { BrowserTab, css, open_tab, wait }
+import test_tabs { BrowserTab, css, open_blank_tab, open_tab, wait }
 import ./audio/sounds { Sound }
 import ./audio/speaker { Speaker }
 import ./rules/kitchen { Pan }
 import ./rules/notes { Note, spell }
+
+// Plays a link's setup at tempo 60, so that beat 2 runs from 1 s to 2 s, and lands at 1.7 s.
+pub fn play(code: Str) -> BrowserTab {
+  tab = open_tab("/?wash={code}")
+  tab.set_frame_rate(20)
+  tab.type("Tempo", "60")
+  tab.click("Play")
+  tab
+}
+
+// Opens a link on a phone's touch screen.
+pub fn open_phone(code: Str, frame_rate: Int = 60) -> BrowserTab {
+  tab = open_blank_tab()
+  tab.add_touch_screen()
+  tab.resize(390, 844)
+  tab.set_frame_rate(frame_rate)
+  tab.visit("/?wash={code}")
+  tab
+}
 
 // The notes of the pans that are drawn in one part of the picture, such as ".rack".
 pub fn pans_in(tab: BrowserTab, place: Str) -> Text { tab.texts(css("{place} .pan")).join(" ") }
@@ -18,6 +37,9 @@ pub fn write_routine(tab: BrowserTab, routine: Str) {
   if tab.is_enabled("Clear") { tab.click("Clear") }
   for step in routine.split_text(", ") { tab.click("Add {step}") }
 }
+
+// Steps count from 1. A click on one needs a layout, which would move a test to Chromium.
+pub fn remove(tab: BrowserTab, step: Int) { tab.press_in("Remove step {step}", "space") }
 
 // A speaker that makes no sound. A test reads its calls to learn what would have been heard.
 pub data Silent {}
@@ -60,6 +82,19 @@ pub fn timed_sounds() -> List<(F64, Sound)> {
 pub fn heard() -> List<Sound> { timed_sounds().map(entry => entry.1) }
 
 pub fn notes_heard() -> Text { spell(heard().filter_map(sound => sound.note())) }
+
+// Each note that's heard and its beat, as in "C1 D2", counting on through later cycles. A note
+// that's off the beat shows its fraction.
+pub fn rings(tempo: Int = 60) -> Text {
+  // Beat 1 always sends a sound, and keeps its number even if that's called off.
+  first = Speaker.play_at.calls[0].args.time
+  timed_sounds()
+    .filter_map(((time, sound)) => {
+      beat = ((time - first) * F64(tempo) / 60_000.0 + 1.0).to_fixed(3)
+      "{(try sound.note()).label}{beat.strip_suffix(".000") else beat}"
+    })
+    .join(" ")
+}
 
 pub fn requested(tab: BrowserTab) -> Text { tab.texts(css(".wanted .dot")).join(" ") }
 

@@ -1,5 +1,5 @@
 import test_tabs { becomes_true, css, open_tab, role, wait }
-import ./helpers { Silent, heard, notes_heard, pans_in }
+import ./helpers { Silent, heard, notes_heard, pans_in, rings }
 
 with test_tabs, Speaker = Silent {}
 
@@ -84,10 +84,7 @@ test "the sounds fall exactly on the beat, even when frames are few" {
   tab.set_frame_rate(13)
   tab.click("Play")
   wait(10s)
-  times =
-    Speaker.play_at.calls.filter(call => call.args.sound is :ring(_)).map(call => call.args.time)
-  beats = times.map(time => ((time - times[0]) / 300.0).to_fixed(2))
-  expect beats.join(" ") == "0.00 2.00 5.00 7.00 9.00 12.00 14.00 17.00 19.00 21.00 28.00 30.00"
+  expect rings(tempo: 200) == "E3 A5 D8 G10 C12 C′15 E′17 A20 D′22 G24 E31 A33"
 }
 
 test "slow frames lose no note, even at the fastest tempo" {

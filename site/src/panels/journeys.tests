@@ -1,6 +1,6 @@
-import test_tabs { BrowserTab, css, open_blank_tab, open_tab, wait }
+import test_tabs { BrowserTab, css, open_tab, wait }
 import ../audio/speaker { Speaker }
-import ../helpers { Silent, pans_in, timed_sounds, write_routine }
+import ../helpers { Silent, open_phone, pans_in, rings, write_routine }
 
 with test_tabs, Speaker = Silent {}
 
@@ -67,16 +67,13 @@ test "a pointer that trembles on one beat while the cycle plays sounds it only o
     tab.point_at(css(".journeys"), x, 100.0)
   }
 
+  // This counts the sounds that were called off too, since each would be a beat begun again.
   expect Speaker.play_at.calls.count(call => call.args.sound == :ring(:d)) == 1
 }
 
 // A phone, scrolled to the chart. Its eight beats end at 159.5, 255, and so on up to 828.
 fn open_scale() -> BrowserTab {
-  tab = open_blank_tab()
-  tab.add_touch_screen()
-  tab.resize(390, 844)
-  tab.set_frame_rate(10)
-  tab.visit("/?wash=cdefgabC-1x2-r-60--11111111-off")
+  tab = open_phone("cdefgabC-1x2-r-60--11111111-off", frame_rate: 10)
   tab.scroll_by(css(".journeys"), 0.0, 5000.0)
   tab
 }
@@ -105,9 +102,7 @@ test "a swipe down from the chart scrolls the page, and the tune goes on in time
   wait(1900ms)
   expect swipe(tab, [(732.0, 20.0), (732.0, 220.0)])
   wait(6500ms)
-  rings = timed_sounds().filter_map(((time, sound)) => (time, try sound.note()))
-  expect rings.map(((time, note)) => "{note.label}{((time - rings[0].0) / 1000.0).to_fixed(2)}")
-    == ["C0.00", "D1.00", "E2.00", "F3.00", "G4.00", "A5.00", "B6.00", "C′7.00"]
+  expect rings() == "C1 D2 E3 F4 G5 A6 B7 C′8"
 }
 
 test "a finger that scrolls keeps the place, one that taps jumps, and one that drags across winds" {

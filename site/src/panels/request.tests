@@ -1,10 +1,9 @@
 import test_tabs { BrowserTab, css, open_tab, wait }
 import ../audio/speaker { Speaker }
 import ../helpers {
-  Silent, lengths_in, open_timed_request, pans_in, pick, promised_tune, requested, set_lengths,
-  steps, tempo_in,
+  Silent, lengths_in, notes_heard, open_timed_request, pans_in, pick, promised_tune, requested,
+  rings, set_lengths, steps, tempo_in,
 }
-import ../rules/notes { spell }
 
 with test_tabs, Speaker = Silent {}
 
@@ -28,7 +27,7 @@ test "a tune that's tapped in gets a routine, which is heard to ring it" {
   wait(4s)
   expect steps(tab) == "Stack 1, Rinse, Unstack 1, Rinse"
   expect pans_in(tab, ".rack") == "E C C′ G G E′"
-  expect spell(Speaker.play_at.calls.filter_map(call => call.args.sound.note())) == "E C C′ G G E′"
+  expect notes_heard() == "E C C′ G G E′"
 }
 
 test "tapping a pan again takes it out, and withdraws the offer" {
@@ -148,13 +147,8 @@ test "Twinkle is heard in time, cycle after cycle" {
   tab.click("Play this routine")
   expect tempo_in(tab) == "300" and tab.value("Tempo") == "300"
   wait(14s)
-  rings = Speaker.play_at.calls.filter(call => call.args.sound.note() is not none)
-  expect spell(rings.filter_map(call => call.args.sound.note()))
-    == "C C G G A A G C C G G A A G C C G G A A G"
-  for i in 1..rings.size {
-    gap = (rings[i].args.time - rings[i - 1].args.time).round()
-    expect gap == if i % 7 == 0 { 1200.0 } else { 600.0 }
-  }
+  expect rings(tempo: 300)
+    == "C2 C5 G8 G11 A14 A17 G20 C26 C29 G32 G35 A38 A41 G44 C50 C53 G56 G59 A62 A65 G68"
 }
 
 test "with the switch off there are no lengths, no pace and no change of tempo" {

@@ -1,6 +1,6 @@
-import test_tabs { css, open_blank_tab, open_tab, role, wait }
+import test_tabs { css, open_tab, role, wait }
 import ../audio/speaker { Speaker }
-import ../helpers { Silent, pans_in, promised_tune, steps, write_routine }
+import ../helpers { Silent, open_phone, pans_in, promised_tune, steps, write_routine }
 
 with test_tabs, Speaker = Silent {}
 
@@ -87,10 +87,7 @@ test "a step is moved by dragging or by the keys" {
 
 test "a finger drops a step at the front of a row, however it trembles there" {
   set_time_limit(120s)
-  tab = open_blank_tab()
-  tab.add_touch_screen()
-  tab.resize(390, 844)
-  tab.visit("/?wash=cde-1x2-rzz1rar")
+  tab = open_phone("cde-1x2-rzz1rar")
   (list, rows) = (tab.bounding_box(css(".steps")), tab.bounding_boxes(css(".sortable-row")))
   expect rows[3].x == rows[0].x and rows[3].y > rows[0].y
 

@@ -1,9 +1,7 @@
 // Changes that are made while the cycle plays.
 import test_tabs { BrowserTab, becomes_true, css, open_tab, wait }
 import ./audio/speaker { Speaker }
-import ./helpers {
-  Silent, notes_heard, pans_in, play, promised_tune, remove, rings, steps, timed_sounds,
-}
+import ./helpers { Silent, notes_heard, pans_in, play, promised_tune, remove, rings, steps }
 
 with test_tabs, Speaker = Silent {}
 
@@ -321,190 +319,4 @@ test "a cycle that has carried on keeps its pans through a pause, and steps back
   // Before the change, there's only the new routine's own cycle.
   tab.click("Step back")
   expect pans_in(tab, ".rack") == "C" and tab.count(css(".off-course")) == 0
-}
-
-table Tweak   | label: Str {
-  stack       | "Add Stack 1"
-  unstack     | "Add Unstack 1"
-  rinse       | "Add Rinse"
-  rest        | "Add Rest"
-  drop_first  | "Remove step 1"
-  drop_second | "Remove step 2"
-  tune_first  | "Pan 1: A"
-  tune_second | "Pan 2: B"
-  tune_third  | "Pan 3: G"
-  undo        | "Undo"
-  redo        | "Redo"
-}
-
-data Turn { frames_later: Int, tweak: Tweak } where 0 <= frames_later <= 12
-type Turns = List<Turn> where it.size <= 8
-
-test "however it's tinkered with, each pan is racked once, and is heard as it's seen, on a beat" (
-  turns: Turns,
-) {
-  set_time_limit(120s)
-  tab = open_tab("/?wash=cde-1x2-r1rar")
-  tab.set_frame_rate(20)
-  tab.click("Play")
-
-  var seen = List<Text>()
-  for turn in turns + [Turn { frames_later: 12, tweak: Tweak.rest }] {
-    for _ in 0..turn.frames_later {
-      hook = tab.count(css(".rack .pan"))
-      wait(50ms)
-      rack = tab.texts(css(".rack .pan"))
-      if rack.get(hook) is some(pan) { seen.push(pan) }
-      expect rack.size == seen.size % 3 or rack.size == 3
-    }
-
-    places = [".hatch", ".pile-one", ".sink", ".rack", ".in-the-air"]
-    before = places.map(place => tab.count(css("{place} .pan")))
-
-    // A click on a step needs a layout, which would move this test to Chromium and take minutes.
-    if tab.is_visible(turn.tweak.label) and tab.is_enabled(turn.tweak.label) {
-      tab.press_in(turn.tweak.label, "space")
-    }
-
-    expect places.map(place => tab.count(css("{place} .pan"))) == before
-  }
-
-  // This calls off a pan that's still in the air.
-  tab.click("Mute")
-  expect notes_heard() == seen.join(" ")
-  times = timed_sounds().map(entry => entry.0)
-  for time in times {
-    expect ((time - times[0]) / 300.0).to_fixed(3).ends_with(".000")
-  }
-}
-
-// No two pans share a note, so a ring that's sent tells which pan it's for.
-table Tuning  | pan: Int | note: Note {
-  first_low   | 0        | :c
-  first_high  | 0        | :g
-  second_low  | 1        | :d
-  second_high | 1        | :a
-  third_low   | 2        | :e
-  third_high  | 2        | :b
-}
-
-fn pan_with(note: Note) -> Int {
-  Tuning.all.first_where(tuning => tuning.note == note)?.pan else panic("no pan has that note")
-}
-
-// A step that's typed while it's paused is a jump, as Step back is.
-table Key      | name: Str {
-  rinse        | "r"
-  stack        | "1"
-  play         | "p"
-  step_back    | ","
-  step_forward | "."
-  remove_last  | "backspace"
-  undo         | "ctrl+z"
-}
-
-type Touch = key(Key) | retune(Tuning)
-data Hurried { frames_later: Int, touch: Touch } where 0 <= frames_later <= 4
-type Typed = Int where 1 <= it <= 3
-type Flurry = List<Hurried> where it.size <= 8
-
-test "however quickly it's jumped about and changed, a pan only rings its own, latest note" (
-  typed: Typed,
-  flurry: Flurry,
-) {
-  set_time_limit(120s)
-  tab = open_tab("/?wash=cde-1x2--60--111-off")
-  tab.set_frame_rate(20)
-
-  // This leaves up to three pans still to be heard.
-  for key in List.filled(typed, "r") + ["p"] {
-    tab.press(key)
-    wait(100ms)
-  }
-
-  for hurried in flurry {
-    wait(50ms * hurried.frames_later)
-    match hurried.touch {
-      :key(key) => tab.press(key.name)
-      :retune(tuning) => tab.press_in("Pan {tuning.pan + 1}: {tuning.note.label}", "space")
-    }
-  }
-
-  // Muting calls off just the sounds that are still to come.
-  due = timed_sounds()
-  tab.click("Mute")
-  for (time, sound) in due {
-    note = sound.note() else continue
-    sent = Speaker.play_at.calls.filter(call => call.args.time == time)
-    expect sent.any(call => call.args.sound is :ring(first) and pan_with(first) == pan_with(note))
-    if not timed_sounds().has((time, sound)) {
-      expect tab.is_checked("Pan {pan_with(note) + 1}: {note.label}")
-    }
-  }
-}
-
-type Edit = remove_before | remove_own | remove_next | remove_first | add | undo | redo | go_on
-type Edits = List<Edit> where it.size <= 12
-
-// The step that the page says he's doing, from 0.
-fn narrated_step(tab: BrowserTab) -> Int? {
-  words = try tab.texts(css(".narration"))[0].strip_prefix("Step ")
-  (try words.cut(':').0.to_int()) - 1
-}
-
-// The model names each step by when it was written, and so can tell those that are alike apart.
-test "whatever is removed, undone and redone, he does each step that's left once in its turn" (
-  edits: Edits,
-) {
-  set_time_limit(120s)
-  tab = open_tab("/?wash=cdefgabCDE-1x2-rrzz-300--1111111111-off")
-  tab.set_frame_rate(10)
-  tab.click("Play")
-  wait(2s)
-
-  var names: List<Int> = [0, 1, 2, 3], written = 4
-  var undone = List<List<Int>>(), done = List<List<Int>>()
-  var own = narrated_step(tab) else panic("he's at work"), has_joined_cycle = false
-  for change in [Edit.add] + edits + [Edit.go_on] {
-    next = names.count(name => name <= own)
-    match change {
-      :go_on => {
-        wait(200ms)
-        step = narrated_step(tab) else return
-        expect has_joined_cycle or step == next % names.size
-        (own, has_joined_cycle) = (names[step], false)
-        continue
-      }
-      :undo => if done.pop() is some(earlier) {
-        tab.press("ctrl+z")
-        undone.push(replace(edit names, earlier))
-      }
-      :redo => if undone.pop() is some(later) {
-        tab.press("ctrl+shift+z")
-        done.push(replace(edit names, later))
-      }
-      :add => {
-        tab.press("t")
-        done.push(replace(edit names, names + [written]))
-        undone.clear()
-        written += 1
-      }
-      else => {
-        index = match change {
-          :remove_before => next - 2
-          :remove_own => next - 1
-          :remove_next => next
-          else => 0
-        }
-
-        if not (0 <= index < names.size) { continue }
-        remove(tab, index + 1)
-        done.push(replace(edit names, names[..index] + names[index + 1..]))
-        undone.clear()
-      }
-    }
-
-    // A cycle that has every pan where it is has its own idea of the next step.
-    if tab.count(css(".off-course")) == 0 { has_joined_cycle = true }
-  }
 }

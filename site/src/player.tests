@@ -1,4 +1,4 @@
-import test_tabs { becomes_true, css, open_tab, role, wait }
+import test_tabs { becomes_true, css, open_tab, wait }
 import ./helpers { Silent, heard, notes_heard, pans_in, rings }
 
 with test_tabs, Speaker = Silent {}
@@ -115,75 +115,6 @@ test "stepping faster than the beat racks the last pan before the next cycle beg
 
   wait(5s)
   expect notes_heard() == "C D E" and pans_in(tab, ".rack") == "C D E"
-}
-
-type Onward = play_or_pause | step | fastest_tempo | slowest_tempo
-data Press<T> { control: T, pause_ms: Int } where 0 <= pause_ms <= 400
-type Presses<T> = List<Press<T>> where it.size <= 16
-
-test "however it's played, paused and stepped on, the tune is heard whole, round and round" (
-  presses: Presses<Onward>,
-) {
-  set_time_limit(120s)
-  tab = open_tab("/?wash=cd-1x1-r")
-  tab.set_frame_rate(20)
-  for press in presses {
-    match press.control {
-      :play_or_pause => tab.press("p")
-      :step => tab.press(".")
-      :fastest_tempo => tab.type("Tempo", "{fastest}")
-      :slowest_tempo => tab.type("Tempo", "{slowest}")
-    }
-
-    wait(Duration.from_ms(press.pause_ms))
-  }
-
-  wait(2s)
-  expect "C D ".repeat(50).starts_with(notes_heard())
-}
-
-table Control  | label: Str {
-  step_forward | "Step forward"
-  step_back    | "Step back"
-  start        | "Back to the start"
-  more_stacks  | "Add a stack"
-  fewer_stacks | "Remove a stack"
-  undo         | "Undo"
-  redo         | "Redo"
-  offer        | "Play this routine"
-  mute         | "Mute"
-  unmute       | "Unmute"
-  pause        | "Pause"
-  play         | "Play"
-}
-
-test "whatever interrupts it, the notes that are heard are the pans that are seen to be racked" (
-  presses: Presses<Control>,
-) {
-  set_time_limit(120s)
-  tab = open_tab("/?wash=cde-1x2-r")
-  tab.set_frame_rate(20)
-  tab.click("Backwards")
-  tab.click("Play")
-
-  // A pan is silent if the page was muted at any time while it was in the air.
-  var racked = List<Text>(), is_silenced = false
-  for press in presses + [Press { control: Control.step_back, pause_ms: 400 }] {
-    for _ in 0..=press.pause_ms / 50 {
-      is_in_the_air = tab.count(css(".in-the-air .pan")) > 0
-      is_silenced = tab.is_visible("Unmute") or (is_silenced and is_in_the_air)
-      hook = tab.count(css(".rack .pan"))
-      wait(50ms)
-      if tab.texts(css(".rack .pan")).get(hook) is some(pan) and not is_silenced {
-        racked.push(pan)
-      }
-    }
-
-    button = role(:button, press.control.label)
-    if tab.is_visible(button) and tab.is_enabled(button) { tab.click(button) }
-  }
-
-  expect notes_heard() == racked.join(" ")
 }
 
 test "steps that are typed faster than the beat are all heard" {

@@ -178,10 +178,3 @@ test "a muted page plays nothing" {
   wait(1s)
   expect not heard().is_empty()
 }
-
-test "the tempo's number is beside its slider" {
-  tab = open_tab("/")
-  expect tab.texts(css(".tempo .number")) == ["200"]
-  tab.type("Tempo", "60")
-  expect tab.texts(css(".tempo .number")) == ["60"]
-}

@@ -146,13 +146,6 @@ test "an old link opens at tempo 200, with no request" {
   expect tab.count(css(".toast")) == 0 and tab.address() == "/?wash=cdeg-1x1-1rar"
 }
 
-test "a routine stops growing at its limit" {
-  tab = open_tab("/?wash=c-1x1-{"z".repeat(119)}")
-  tab.click("Add Rinse")
-  expect tab.is_disabled("Add Rest") and tab.is_visible("A routine can have up to 120 steps.")
-  expect tab.is_visible("120 steps, on a loop")
-}
-
 test "the sound is saved at the chosen tempo" {
   tab = open_tab("/?wash=c-1x1-r")
   tab.type("Tempo", "480")

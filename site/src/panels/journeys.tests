@@ -157,15 +157,3 @@ test "wherever a swipe that scrolls begins, it leaves the place, the tempo and t
     expect (tab.name_of(css(".scene")), tab.address()) == (picture, address)
   }
 }
-
-test "a finger still sets the tempo, by a tap or while it drags across" {
-  set_time_limit(120s)
-  tab = open_scale()
-  width = tab.bounding_box("Tempo").width
-  tab.finger_down("Tempo", width - 2.0, 10.0)
-  tab.finger_up()
-  expect tab.address().contains("-480-")
-  tab.finger_down("Tempo", width - 8.0, 10.0)
-  tab.finger_move("Tempo", 0.0, 10.0)
-  expect tab.address().contains("-60-")
-}

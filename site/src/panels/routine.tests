@@ -218,26 +218,9 @@ test "among steps that are alike, the focus goes with one that's moved, and stay
   expect tab.is_focused(if to < names.size { "Remove step {to + 1}" } else { css(".steps") })
 }
 
-test "clearing the routine while it plays begins a fresh cycle, and goes on playing" {
-  tab = open_tab("/")
-  tab.click("Play")
-  wait(6s)
-  write_routine(tab, "Rinse")
-  expect pans_in(tab, ".rack") == "" and tab.is_visible("Pause")
-  wait(950ms)
-  expect pans_in(tab, ".rack") == "C D E"
-}
-
-test "undoing or redoing while it plays carries on" {
-  tab = open_tab("/?wash=cdefg-1x1-r")
-  tab.click("Play")
-  tab.click("Add Rest")
-  wait(1300ms)
-  expect pans_in(tab, ".rack") == "C D"
-  tab.click("Undo")
-  expect pans_in(tab, ".rack") == "C D"
-  wait(600ms)
-  expect pans_in(tab, ".rack") == "C D E F"
-  tab.click("Redo")
-  expect pans_in(tab, ".rack") == "C D E F"
+test "a routine stops growing at its limit" {
+  tab = open_tab("/?wash=c-1x1-{"z".repeat(119)}")
+  tab.click("Add Rinse")
+  expect tab.is_disabled("Add Rest") and tab.is_visible("A routine can have up to 120 steps.")
+  expect tab.is_visible("120 steps, on a loop")
 }

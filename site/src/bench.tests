@@ -1,7 +1,7 @@
 // Changes that start the cycle again, or are made while paused. carrying_on.tests has the rest.
 import test_tabs { css, open_tab, wait }
 import ./audio/speaker { Speaker }
-import ./helpers { Silent, notes_heard, pans_in, play, write_routine }
+import ./helpers { Silent, heard, notes_heard, pans_in, play, remove, write_routine }
 
 with test_tabs, Speaker = Silent {}
 
@@ -66,4 +66,32 @@ test "Undo and Redo start the cycle again if they change the number of pans" {
     tab.click(button)
     expect pans_in(tab, ".rack") == ""
   }
+}
+
+test "removing a step while it's paused goes to that step's place, in silence" {
+  tab = open_tab("/?wash=cdef-1x2-1rar")
+  remove(tab, 4)
+  wait(2s)
+  expect pans_in(tab, ".rack") == "D" and pans_in(tab, ".sink") == "C"
+  expect pans_in(tab, ".hatch") == "E F" and tab.is_visible("Play")
+  expect heard().is_empty() and Speaker.play_now.calls.is_empty()
+}
+
+test "removing a step while it's paused silences the pan in the air, wherever that step was" {
+  tab = open_tab("/?wash=cde-1x2-rrr-60--111-off")
+  tab.click("Step forward")
+  wait(400ms)
+  expect pans_in(tab, ".in-the-air") == "C"
+  (step, rack) = each((1, ""), (2, "C"), (3, "C D"))
+  remove(tab, step)
+  wait(2s)
+  expect pans_in(tab, ".rack") == rack and heard().is_empty()
+}
+
+test "a step that's added while it's paused isn't acted out if the cycle is over before it" {
+  tab = open_tab("/?wash=cd-1x1-rr")
+  tab.click("Add Rest")
+  wait(2s)
+  expect pans_in(tab, ".rack") == "C D" and tab.texts(css(".idle")) == ["Rest"]
+  expect heard().is_empty() and Speaker.play_now.calls.is_empty()
 }

@@ -249,6 +249,30 @@ test "a routine that Undo brings back whole is picked up by its moves" {
   expect tab.is_visible("Step 1: a rest.") and pans_in(tab, ".rack") == "C D"
 }
 
+test "undoing an offer picks up the old routine at the moves that were still to come" {
+  tab = open_tab("/?wash=cdef-1x2-z1rar-60-1032-1111-off")
+  tab.set_frame_rate(20)
+  wait(1s)
+  tab.click("Play this routine")
+  expect steps(tab) == "Stack 1, Rinse, Unstack 1, Rinse"
+  wait(1400ms)
+  tab.click("Undo")
+  expect steps(tab) == "Rest, Stack 1, Rinse, Unstack 1, Rinse"
+  wait(1s)
+  expect lit_step(tab) == "Unstack 1"
+  wait(7s)
+  expect rings() == "D2 C4 F7 E9"
+}
+
+test "undoing a song carries on with the old notes, even for the pan in the air" {
+  tab = play("cdefgabC-1x2-r")
+  tab.type("Song", "Westminster chimes")
+  wait(2400ms)
+  tab.click("Undo")
+  wait(6s)
+  expect rings() == "A1 F2 E3 F4 G5 A6 B7 C′8" and pans_in(tab, ".rack") == "C D E F G A B C′"
+}
+
 test "a change in the breath between cycles neither rings a pan nor moves the next cycle" {
   tab = play("cd-1x2-r")
   wait(Duration.from_ms(each(1400, 2400, 7400)))
@@ -280,4 +304,19 @@ test "a cycle that has carried on keeps its pans through a pause, and steps back
   // Before the change, there's only the new routine's own cycle.
   tab.click("Step back")
   expect pans_in(tab, ".rack") == "C" and tab.count(css(".off-course")) == 0
+}
+
+test "a jump into the new routine's cycle silences the pan in the air, even at its own beat's end" {
+  set_time_limit(120s)
+  tab = play("cdef-1x2-r")
+  wait(2400ms)
+  tab.click("Add Rest")
+
+  // This is the end of beat 3.
+  tab.point_at(css(".journeys"), 391.0, 50.0)
+  tab.pointer_down()
+  tab.pointer_up()
+  expect pans_in(tab, ".rack") == "C D"
+  wait(5s)
+  expect notes_heard() == "C D E F" and pans_in(tab, ".rack") == "C D E F"
 }

@@ -1,4 +1,4 @@
-import test_tabs { BrowserTab, css, open_tab, wait }
+import test_tabs { BrowserTab, becomes_true, css, open_tab, wait }
 import ../audio/speaker { Speaker }
 import ../helpers {
   Silent, lengths_in, notes_heard, open_timed_request, pans_in, pick, promised_tune, requested,
@@ -239,6 +239,29 @@ test "the tempo stops at 480, and a rhythm that can't be kept is said to be the 
 
   tab.click("Undo")
   expect tab.texts(css(".counter output")) == ["10", "1", "4"] and tempo_in(tab) == "200"
+}
+
+// The offer is on these stacks, since one for larger stacks has another button.
+test "two stacks of four keep time at a pace as large as 8, in 82 steps" {
+  set_time_limit(120s)
+  tab = open_tab("/?wash=cdefgabCDE-2x4--200-0924357816-1111111111-on")
+  expect requested(tab) == "C E′ E G F A C′ D′ D B"
+  expect becomes_true(10s, () => tab.is_visible("Play this routine"))
+  expect tab.is_visible("Found a routine of 82 steps.") and states_pace(tab, 8)
+  tab.click("Play this routine")
+  expect tab.texts(css(".counter output")) == ["10", "2", "4"] and tempo_in(tab) == "480"
+  expect promised_tune(tab) == "C E′ E G F A C′ D′ D B"
+}
+
+test "an offer's cycle can take all 120 beats" {
+  set_time_limit(120s)
+  tab = open_tab("/?wash=cdefgabCDE-2x3--200-0769134825-1444144421-on")
+  expect requested(tab) == "C C′ B E′ D F G D′ E A"
+  expect becomes_true(10s, () => tab.is_visible("Play this routine"))
+  expect states_pace(tab, 4)
+  tab.click("Play this routine")
+  expect tab.texts(css(".counter output")) == ["10", "2", "3"] and tempo_in(tab) == "400"
+  expect tab.count(css(".journeys .beat")) == 120 and promised_tune(tab) == "C C′ B E′ D F G D′ E A"
 }
 
 test "retuning a pan keeps the lengths, and adding one sets them back" {

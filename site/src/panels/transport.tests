@@ -22,3 +22,17 @@ test "a finger still sets the tempo, by a tap or while it drags across" {
   tab.finger_move("Tempo", 0.0, 10.0)
   expect tab.address().contains("-60-")
 }
+
+test "a mouse sets the tempo as it drags, even once it has left the slider" {
+  set_time_limit(120s)
+  tab = open_tab("/?wash=cde-1x2-r")
+  slider = tab.bounding_box("Tempo")
+  tab.point_at("Tempo", slider.width - 2.0, slider.height / 2.0)
+  tab.pointer_down()
+  expect tab.address().contains("-480-")
+  tab.point_at("Tempo", -40.0, 60.0)
+  expect tab.address().contains("-60-")
+  tab.pointer_up()
+  tab.point_at("Tempo", slider.width / 2.0, slider.height / 2.0)
+  expect tab.address().contains("-60-")
+}

@@ -1,7 +1,104 @@
-// A cycle is one whole wash, from the first pan at the hatch to the last one on the rack.
+// A cycle is one whole wash, from the first pan at the hatch to the last one on the rack. This
+// file has the plain wash, and then the record that it leaves, with that record's rules. Changes in
+// mid-cycle are in carry_on.stet.
 import ./kitchen {
   Carry, Kitchen, Layout, Move, Outcome, Pan, PanCount, Stack, all_racked, has_same_pans,
   is_outcome_of, is_step,
+}
+
+part carry_on
+
+// Repeats the routine until every pan is racked. If a whole lap gets no pan out of the hatch or
+// onto the rack, it's closing time, and the dishwasher clears up what's left.
+pub fn wash(layout: Layout, pan_count: PanCount, routine: [Move]) -> Cycle {
+  claim terminates
+  claim result.end().layout == layout and result.end().pan_count == pan_count
+  claim result.routine == routine and result.resumed_at == 0
+  claim result.kitchen_after(0) == Kitchen(layout, pan_count)
+
+  // Whatever the routine, each pan rings exactly once, and nothing else does.
+  claim every pan: Pan {
+    rung(result.beats).count_of(pan) == Int(0 <= pan < pan_count)
+  }
+
+  var cycle = Cycle { start: Kitchen(layout, pan_count), routine, beats: [] }
+  cycle.play_out()
+  proof all_racked(cycle.end())
+  cycle
+}
+
+fn Cycle.play_out(edit self) {
+  proved require @is_between_laps()
+  claim terminates
+  claim @end().is_done()
+  claim @continues(old self)
+
+  loop {
+    // Another lap only begins when one is due.
+    invariant @is_between_laps()
+    decreases @end().work_left()
+
+    work_before = @end().work_left()
+    @play_lap(0)
+    if @end().work_left() >= work_before { break }
+  }
+
+  @clear_up()
+}
+
+// Plays the steps from this one to the end of the routine, or until the last pan is racked.
+fn Cycle.play_lap(edit self, first_step: Size) {
+  proved require if first_step == 0 { @is_between_laps() } else { @picks_up_at(first_step) }
+  claim @continues(old self)
+  claim if first_step > 0 or @end().work_left() < old @end().work_left() {
+    @is_between_laps()
+  } else {
+    @is_due(:closing)
+  }
+
+  spec first = @beats.size
+  spec work_before = @end().work_left()
+  for index in first_step..@routine.size {
+    invariant if index > first_step { @beats[@beats.size - 1].cue == :step(index - 1) }
+    invariant @end().work_left() <= work_before
+
+    // The code counts the work that's left, where the rule looks at what the lap's beats did.
+    invariant (@end().work_left() < work_before)
+      == @beats[first..].any(beat => gets_somewhere(beat.outcome))
+
+    if @end().is_done() { return }
+    @play(:step(index), @routine[index])
+  }
+}
+
+// Empties the sink, then the stacks from left to right, and then the hatch.
+fn Cycle.clear_up(edit self) {
+  proved require @is_due(:closing)
+  claim terminates
+  claim @end().is_done()
+  claim @continues(old self)
+
+  while not @end().is_done() {
+    decreases 2 * (@end().pan_count - @end().rack.size) - Int(@end().sink is not none)
+
+    @play(:closing, clearing_move(@end()))
+  }
+}
+
+fn clearing_move(kitchen: Kitchen) -> Move {
+  claim kitchen.is_done() or (kitchen.allows(result) and is_clearing(kitchen, result))
+
+  if kitchen.sink is not none { return :rinse }
+  index = kitchen.stacks.find_where(pile => not pile.is_empty()) else return :rinse
+  :unstack(Stack.all[index])
+}
+
+fn Cycle.play(edit self, cue: Cue, move: Move) {
+  proved require not @end().is_done() and @is_due(cue) and is_move_for(cue, move, @routine, @end())
+
+  var after = copy @end()
+  outcome = after.make(move)
+  @beats.push(Beat { cue, move, outcome, after })
 }
 
 // What called for a move: a step of the routine, or the clearing up at closing time. A change can
@@ -120,150 +217,6 @@ pub proof fn goes_round(cycle: Cycle, beat: Int) {
   if beat > 0 { goes_round(cycle, beat - 1) }
 }
 
-// Repeats the routine until every pan is racked. If a whole lap gets no pan out of the hatch or
-// onto the rack, it's closing time, and the dishwasher clears up what's left.
-pub fn wash(layout: Layout, pan_count: PanCount, routine: [Move]) -> Cycle {
-  claim terminates
-  claim result.end().layout == layout and result.end().pan_count == pan_count
-  claim result.routine == routine and result.resumed_at == 0
-  claim result.kitchen_after(0) == Kitchen(layout, pan_count)
-
-  // Whatever the routine, each pan rings exactly once, and nothing else does.
-  claim every pan: Pan {
-    rung(result.beats).count_of(pan) == Int(0 <= pan < pan_count)
-  }
-
-  var cycle = Cycle { start: Kitchen(layout, pan_count), routine, beats: [] }
-  cycle.play_out()
-  proof all_racked(cycle.end())
-  cycle
-}
-
-// The cycle to go on in, if the stacks and the routine become these once `begun` beats have begun.
-// It's none if the new stacks can't hold the pans that are stacked. If he has to finish from where
-// the pans are, he goes on with `next_step`, which is the routine's size at the end of a lap.
-pub fn Cycle.carry_on(
-  self,
-  begun: Size,
-  layout: Layout,
-  routine: [Move],
-  next_step: Size,
-) -> Cycle? {
-  require begun >= @resumed_at and next_step <= routine.size
-
-  spec now = min(begun, @beats.size)
-  claim terminates
-  claim (result is not none) == @kitchen_after(now).fits(layout)
-  claim if result is some(next) {
-    next.routine == routine
-      and next.end().layout == layout
-      and next.resumed_at <= now <= next.beats.size
-  }
-
-  // The change moves no pan, and the one that's in the air goes on to the same place.
-  claim if result is some(next) {
-    has_same_pans(@kitchen_after(now), next.kitchen_after(now))
-      and next.carry_at(now - 1) == @carry_at(now - 1)
-  }
-
-  // Between the beats before the change and those after it, each pan rings exactly once.
-  claim if result is some(next) {
-    every pan: Pan {
-      rung(@beats[..now]).count_of(pan) + rung(next.beats[now..]).count_of(pan)
-        == Int(0 <= pan < @kitchen_after(now).pan_count)
-    }
-  }
-
-  // Once the last pan is on its way, the cycle keeps its length, and so the next begins on time.
-  claim if result is some(next) and @kitchen_after(now).is_done() { next.beats.size == now }
-
-  // From where the pans are, he picks up at that step, and not at closing time.
-  claim if result is some(next) and next.resumed_at > 0 and routine.size > 0 {
-    if next.beats.get(now) is some(beat) {
-      beat.cue == :step(if next_step < routine.size { next_step } else { 0 })
-    }
-  }
-
-  played = min(begun, @beats.size)
-  kitchen = try @kitchen_after(played).refitted(layout)
-  fresh = wash(layout, kitchen.pan_count, routine)
-  if played == 0 { return fresh }
-  if played <= fresh.beats.size
-      and fresh.kitchen_after(played) == kitchen
-      and fresh.carry_at(played - 1) == @carry_at(played - 1) {
-    return fresh
-  }
-
-  // The new routine has the pans elsewhere by now, so its own cycle could ring one twice, or never.
-  var beats: List<Beat> = @beats[..played]
-  edit last = beats[played - 1]
-  is_in_routine = next_step > 0 and routine[next_step - 1] == last.move
-  last.cue = if is_in_routine { :step(next_step - 1) } else { :outdated(next_step) }
-  last.after = kitchen
-
-  var cycle = Cycle { start: @start, routine, beats, resumed_at: played }
-  if next_step > 0 { cycle.finish_lap(next_step) }
-  cycle.play_out()
-  proof all_racked(cycle.end())
-  prove rung(cycle.beats[..played]) == rung(@beats[..played])
-  prove rung(cycle.beats) == rung(cycle.beats[..played]) + rung(cycle.beats[played..])
-  cycle
-}
-
-// The step that's to come once `begun` beats have begun. At the end of a lap, that's the routine's
-// size.
-pub fn Cycle.next_step(self, begun: Size) -> Size {
-  match @beats[..min(begun, @beats.size)].last()?.cue {
-    some(:step(index)) => index + 1
-    some(:outdated(next_step)) => next_step
-    some(:closing) | none => 0
-  }
-}
-
-// Finds the step that was to come next, going only by the moves, in a routine that has replaced the
-// old one whole.
-pub fn matching_step(routine: [Move], old_routine: [Move], next: Size) -> Size {
-  (behind, ahead) = (old_routine[..next], old_routine[next..])
-  if not routine.starts_with(behind) and routine.ends_with(ahead) {
-    routine.size - ahead.size
-  } else {
-    min(next, routine.size)
-  }
-}
-
-fn Cycle.finish_lap(edit self, next_step: Size) {
-  proved require 0 < next_step <= @routine.size and @resumed_at == @beats.size > 0
-  proved require @beats[@resumed_at - 1].cue == :step(next_step - 1)
-    or @beats[@resumed_at - 1].cue == :outdated(next_step)
-  claim @continues(old self) and @is_between_laps()
-
-  for index in next_step..@routine.size {
-    invariant if index > next_step { @beats[@beats.size - 1].cue == :step(index - 1) }
-
-    if @end().is_done() { return }
-    @play(:step(index), @routine[index])
-  }
-}
-
-fn Cycle.play_out(edit self) {
-  proved require @is_between_laps()
-  claim terminates
-  claim @end().is_done()
-  claim @continues(old self)
-
-  loop {
-    // Another lap only begins when one is due.
-    invariant @is_between_laps()
-    decreases @end().work_left()
-
-    work_before = @end().work_left()
-    @play_lap()
-    if @end().work_left() >= work_before { break }
-  }
-
-  @clear_up()
-}
-
 // Whether this is the earlier cycle, with nothing new but more beats, and none if that was over.
 spec fn Cycle.continues(self, earlier: Cycle) -> Bool {
   (@start, @routine, @resumed_at) == (earlier.start, earlier.routine, earlier.resumed_at)
@@ -278,57 +231,3 @@ spec fn Cycle.is_due(self, cue: Cue) -> Bool {
 }
 
 spec fn Cycle.is_between_laps(self) -> Bool { @routine.is_empty() or @is_due(:step(0)) }
-
-fn Cycle.play(edit self, cue: Cue, move: Move) {
-  proved require not @end().is_done() and @is_due(cue) and is_move_for(cue, move, @routine, @end())
-
-  var after = copy @end()
-  outcome = after.make(move)
-  @beats.push(Beat { cue, move, outcome, after })
-}
-
-fn Cycle.play_lap(edit self) {
-  proved require @is_between_laps()
-  claim @continues(old self)
-  claim if @end().work_left() < old @end().work_left() {
-    @is_between_laps()
-  } else {
-    @is_due(:closing)
-  }
-
-  spec first = @beats.size
-  spec work_before = @end().work_left()
-  for index in 0..@routine.size {
-    invariant if index > 0 { @beats[@beats.size - 1].cue == :step(index - 1) }
-    invariant @end().work_left() <= work_before
-
-    // The code counts the work that's left, where the rule looks at what the lap's beats did.
-    invariant (@end().work_left() < work_before)
-      == @beats[first..].any(beat => gets_somewhere(beat.outcome))
-
-    if @end().is_done() { return }
-    @play(:step(index), @routine[index])
-  }
-}
-
-// Empties the sink, then the stacks from left to right, and then the hatch.
-fn Cycle.clear_up(edit self) {
-  proved require @is_due(:closing)
-  claim terminates
-  claim @end().is_done()
-  claim @continues(old self)
-
-  while not @end().is_done() {
-    decreases 2 * (@end().pan_count - @end().rack.size) - Int(@end().sink is not none)
-
-    @play(:closing, clearing_move(@end()))
-  }
-}
-
-fn clearing_move(kitchen: Kitchen) -> Move {
-  claim kitchen.is_done() or (kitchen.allows(result) and is_clearing(kitchen, result))
-
-  if kitchen.sink is not none { return :rinse }
-  index = kitchen.stacks.find_where(pile => not pile.is_empty()) else return :rinse
-  :unstack(Stack.all[index])
-}

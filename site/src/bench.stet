@@ -1,37 +1,23 @@
 // The setup that's being worked on, and each way to change it.
 import extra/undo { History }
-import ./rules/notes { Melody, Note }
 import ./address
 import ./player
 import ./request
+import ./rules/bookmark { Numbering, Version }
 import ./rules/kitchen { Layout, Move }
+import ./rules/notes { Melody, Note }
 import ./rules/setup { Routine, Setup, max_steps }
-import ./rules/slots { Slots }
 
-data Version { setup: Setup, slots: Slots }
-
-var version = first_version(address.work().setup, 0)
+pub var version = Version.first(address.work().setup)
 var history = History<Version>.new()
-
-// The latest number that was given to a slot or an edition. Undo doesn't take it back.
-var serial: Size = max_steps
+var numbering = Numbering()
 
 pub live current = @version.setup
-pub live slots = @version.slots
 pub live washed = @current.cycle()
 pub live tune = @current.tune()
 pub live can_undo = @history.can_undo()
 pub live can_redo = @history.can_redo()
 pub live is_routine_full = @current.routine.size == max_steps
-
-fn first_version(setup: Setup, edition: Int) -> Version {
-  Version { setup, slots: Slots(edition, setup.routine.size) }
-}
-
-fn next_serial() -> Size {
-  @serial += 1
-  @serial
-}
 
 // Every change comes through here, apart from Undo and Redo.
 fn change_to(next: Version) {
@@ -47,15 +33,15 @@ fn fit_request(pans_before: Int) {
 
 // A fresh piece of work is played from its start.
 pub fn load(setup: Setup) {
-  change_to(first_version(setup, next_serial()))
+  change_to(Version.fresh(setup, edit @numbering))
   player.go_to(0)
 }
 
 // A cycle that's playing carries on through a change like this, if it can.
-fn tinker(setup: Setup, new_slots: Slots) {
-  old_slots = @slots
-  change_to(Version { setup, slots: new_slots })
-  player.follow_change(old_slots)
+fn tinker(next: Version) {
+  before = @version
+  change_to(next)
+  player.follow_change(before)
 }
 
 pub fn perform(setup: Setup) {
@@ -64,24 +50,24 @@ pub fn perform(setup: Setup) {
 }
 
 pub fn undo() {
-  (pan_count, old_slots) = (@current.melody.size, @slots)
-  if @history.undo(edit @version) { player.follow_change(old_slots) }
+  (pan_count, before) = (@current.melody.size, @version)
+  if @history.undo(edit @version) { player.follow_change(before) }
   fit_request(pan_count)
 }
 
 pub fn redo() {
-  (pan_count, old_slots) = (@current.melody.size, @slots)
-  if @history.redo(edit @version) { player.follow_change(old_slots) }
+  (pan_count, before) = (@current.melody.size, @version)
+  if @history.redo(edit @version) { player.follow_change(before) }
   fit_request(pan_count)
 }
 
 // Unless the cycle is playing, the dishwasher acts out the new step.
 pub fn add_step(move: Move) {
-  routine = Routine.of(@current.routine + [move]) else return
-  (setup, new_slots) = (Setup { ..@current, routine }, @slots.with_added(next_serial()))
-  if player.is_looping { return tinker(setup, new_slots) }
-  change_to(Version { setup, slots: new_slots })
-  act_out(routine.size - 1)
+  if @is_routine_full { return }
+  next = @version.with_step(move, edit @numbering)
+  if player.is_looping { return tinker(next) }
+  change_to(next)
+  act_out(@current.routine.size - 1)
 }
 
 fn act_out(step: Int) {
@@ -94,16 +80,14 @@ fn act_out(step: Int) {
 
 pub fn remove_step(index: Int) {
   if not (0 <= index < @current.routine.size) { return }
-  routine = @current.routine[..index] + @current.routine[index + 1..]
-  tinker(Setup { ..@current, routine }, @slots.without(index))
+  tinker(@version.without_step(index))
 
   // Stay at the same point of the first lap, ready for another try.
   if not player.is_looping { player.go_to(index) }
 }
 
 pub fn reorder_steps(routine: Routine) {
-  if routine.size != @current.routine.size { panic("a move keeps the number of steps") }
-  tinker(Setup { ..@current, routine }, @slots)
+  tinker(@version.in_same_slots(Setup { ..@current, routine }))
 }
 
 pub fn clear_routine() { load(Setup { ..@current, routine: [] }) }
@@ -111,9 +95,9 @@ pub fn clear_routine() { load(Setup { ..@current, routine: [] }) }
 pub fn tune_pan(pan: Int, note: Note) {
   var setup = copy @current
   setup.melody[pan] = note
-  tinker(setup, @slots)
+  tinker(@version.in_same_slots(setup))
 }
 
 pub fn set_melody(melody: Melody) { load(Setup { ..@current, melody }) }
 
-pub fn set_layout(layout: Layout) { tinker(Setup { ..@current, layout }, @slots) }
+pub fn set_layout(layout: Layout) { tinker(@version.in_same_slots(Setup { ..@current, layout })) }

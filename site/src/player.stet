@@ -4,10 +4,9 @@ import ./audio/sounds { sounds_of }
 import ./audio/speaker { Speaker }
 import ./bench
 import ./playhead { Onset, Playhead, Tempo, fastest, slowest }
-import ./rules/cycle { matching_step }
+import ./rules/bookmark { Bookmark, Version }
 import ./rules/notes { Note }
 import ./rules/setup { Setup }
-import ./rules/slots { Bookmark, Slots }
 import ./timing { beat_at }
 
 // A pause lets the pan that's in the air land first, so the player only ever stops between beats.
@@ -101,14 +100,11 @@ fn abandon_beat() {
 
 // Goes on from the same moment with the bench's new setup, if it's playing and the pans can stay
 // where they are. Otherwise it goes back to the start.
-pub fn follow_change(old_slots: Slots) {
+pub fn follow_change(before: Version) {
   setup = bench.current
   if not @is_looping or setup.melody.size != @cycle.end().pan_count { return go_to(0) }
   if not is_washing(setup) {
-    old_step = @cycle.next_step(@place.begun)
-    step = @bookmark.follow(old_step, old_slots, bench.slots)
-      else matching_step(setup.routine, @cycle.routine, old_step)
-    @cycle = @cycle.carry_on(@place.begun, setup.layout, setup.routine, step) else return go_to(0)
+    @cycle = @bookmark.pick_up(@cycle, @place.begun, before, bench.version) else return go_to(0)
   }
 
   // This beat's sounds have been sent already, so a pan in the air may need another note. After a

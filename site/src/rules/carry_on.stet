@@ -1,4 +1,5 @@
-// How a cycle carries on when its stacks or its routine change while it's being played.
+// How a cycle carries on when its stacks or its routine change while it's being played. The
+// step that he picks up at is chosen in bookmark.stet.
 part of cycle
 
 // The cycle to go on in, if the stacks and the routine become these once `begun` beats have begun.
@@ -105,16 +106,5 @@ pub fn Cycle.next_step(self, begun: Size) -> Size {
     some(:step(index)) => index + 1
     some(:outdated(next_step)) => next_step
     some(:closing) | none => 0
-  }
-}
-
-// Finds the step that was to come next, going only by the moves, in a routine that has replaced the
-// old one whole.
-pub fn matching_step(routine: [Move], old_routine: [Move], next: Size) -> Size {
-  (behind, ahead) = (old_routine[..next], old_routine[next..])
-  if not routine.starts_with(behind) and routine.ends_with(ahead) {
-    routine.size - ahead.size
-  } else {
-    min(next, routine.size)
   }
 }

@@ -1,7 +1,7 @@
 // The setup that's being worked on, and each way to change it.
 import extra/undo { History }
 import ./address
-import ./player
+import ./player { Sequel }
 import ./request
 import ./rules/bookmark { Numbering, Version }
 import ./rules/kitchen { Layout, Move }
@@ -19,85 +19,62 @@ pub live can_undo = @history.can_undo()
 pub live can_redo = @history.can_redo()
 pub live is_routine_full = @current.routine.size == max_steps
 
-// Every change comes through here, apart from Undo and Redo.
-fn change_to(next: Version) {
-  pan_count = @current.melody.size
-  if next.setup != @current { @history.record(replace(edit @version, next)) }
-  fit_request(pan_count)
-}
+type Change = to(Version) | undo | redo
 
-// A request means nothing for another number of pans.
-fn fit_request(pans_before: Int) {
-  if @current.melody.size != pans_before { request.start_over() }
-}
-
-// A fresh piece of work is played from its start.
-pub fn load(setup: Setup) {
-  change_to(Version.fresh(setup, edit @numbering))
-  player.go_to(0)
-}
-
-// A cycle that's playing carries on through a change like this, if it can.
-fn tinker(next: Version) {
+// Every change takes this road, through the history, the request and the place in the cycle.
+fn make(change: Change, then: Sequel) {
   before = @version
-  change_to(next)
-  player.follow_change(before)
+  match change {
+    :to(next) => if next.setup != @current { @history.record(replace(edit @version, next)) }
+    :undo => if not @history.undo(edit @version) { return }
+    :redo => if not @history.redo(edit @version) { return }
+  }
+
+  // Neither a request nor a place means anything for another number of pans.
+  if @current.melody.size != before.setup.melody.size {
+    request.start_over()
+    player.follow_change(before, :start_again)
+  } else {
+    player.follow_change(before, then)
+  }
 }
 
-pub fn perform(setup: Setup) {
-  load(setup)
-  if not player.is_looping { player.play_or_pause() }
-}
+pub fn undo() { make(:undo, :carry_on) }
 
-pub fn undo() {
-  (pan_count, before) = (@current.melody.size, @version)
-  if @history.undo(edit @version) { player.follow_change(before) }
-  fit_request(pan_count)
-}
+pub fn redo() { make(:redo, :carry_on) }
 
-pub fn redo() {
-  (pan_count, before) = (@current.melody.size, @version)
-  if @history.redo(edit @version) { player.follow_change(before) }
-  fit_request(pan_count)
-}
-
-// Unless the cycle is playing, the dishwasher acts out the new step.
 pub fn add_step(move: Move) {
   if @is_routine_full { return }
-  next = @version.with_step(move, edit @numbering)
-  if player.is_looping { return tinker(next) }
-  change_to(next)
-  act_out(@current.routine.size - 1)
-}
-
-fn act_out(step: Int) {
-  if @washed.beats.get(step)?.cue == some(:step(step)) {
-    player.play_beat(step)
-  } else {
-    player.go_to(step)
-  }
+  index = @current.routine.size
+  make(:to(@version.with_step(move, edit @numbering)), :carry_on_or_act_out(index))
 }
 
 pub fn remove_step(index: Int) {
   if not (0 <= index < @current.routine.size) { return }
-  tinker(@version.without_step(index))
-
-  // Stay at the same point of the first lap, ready for another try.
-  if not player.is_looping { player.go_to(index) }
+  make(:to(@version.without_step(index)), :carry_on_or_wait_at(index))
 }
 
-pub fn reorder_steps(routine: Routine) {
-  tinker(@version.in_same_slots(Setup { ..@current, routine }))
-}
+fn carry_on_with(setup: Setup) { make(:to(@version.in_same_slots(setup)), :carry_on) }
 
-pub fn clear_routine() { load(Setup { ..@current, routine: [] }) }
+pub fn carry_on_with_order(routine: Routine) { carry_on_with(Setup { ..@current, routine }) }
 
-pub fn tune_pan(pan: Int, note: Note) {
+pub fn carry_on_with_layout(layout: Layout) { carry_on_with(Setup { ..@current, layout }) }
+
+pub fn carry_on_with_note(pan: Int, note: Note) {
   var setup = copy @current
   setup.melody[pan] = note
-  tinker(@version.in_same_slots(setup))
+  carry_on_with(setup)
 }
 
-pub fn set_melody(melody: Melody) { load(Setup { ..@current, melody }) }
+pub fn start_again_with(setup: Setup) {
+  make(:to(Version.fresh(setup, edit @numbering)), :start_again)
+}
 
-pub fn set_layout(layout: Layout) { tinker(@version.in_same_slots(Setup { ..@current, layout })) }
+pub fn start_again_with_melody(melody: Melody) { start_again_with(Setup { ..@current, melody }) }
+
+pub fn start_again_with_no_routine() { start_again_with(Setup { ..@current, routine: [] }) }
+
+pub fn start_again_and_play(setup: Setup) {
+  start_again_with(setup)
+  if not player.is_looping { player.play_or_pause() }
+}

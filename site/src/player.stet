@@ -77,32 +77,56 @@ pub fn step_back() {
 
 // Jumps to where this many beats of the bench's cycle have been played, and goes on from there if
 // it was looping.
-pub fn go_to(beat: Int) {
-  if @is_off_course { abandon_beat() }
+pub fn go_to(beat: Int, may_land: Bool = true) {
+  // If he's off course, the pan in the air could ring again in the bench's cycle, so it can't land.
+  is_same_cycle = not @is_off_course
   @cycle = bench.washed
-  wind_to(beat)
+  wind_to(beat, may_land: may_land and is_same_cycle)
 }
 
-// The same, within the cycle that's being played.
-fn wind_to(beat: Int) {
+// The same, within the cycle that's being played. A pan that's in the air only lands if it may, and
+// the jump is to the end of its own beat. Otherwise that beat is abandoned.
+fn wind_to(beat: Int, may_land: Bool = true) {
   destination = Playhead.after(beat.clamp(0, @beat_count))
+  if not may_land or destination.begun != @place.begun {
+    Speaker.call_off_after(@moved_at)
+    @bookmark = Bookmark()
+  }
 
-  // A pan that's in the air only lands if the jump is to the end of its own beat.
-  if destination.begun != @place.begun { abandon_beat() }
   @place = destination
   if not @is_looping { @motion = :stopped }
 }
 
-fn abandon_beat() {
-  Speaker.call_off_after(@moved_at)
-  @bookmark = Bookmark()
+// Plays just this beat.
+fn play_beat(beat: Int) {
+  Speaker.wake()
+  go_to(beat)
+  @motion = :going_to(min(beat + 1, @beat_count))
 }
 
-// Goes on from the same moment with the bench's new setup, if it's playing and the pans can stay
-// where they are. Otherwise it goes back to the start.
-pub fn follow_change(before: Version) {
+// What a change on the bench does to the place. Only a cycle that's playing can carry on, so the
+// last two name a step for a page that's paused.
+pub type Sequel =
+  | start_again
+  | carry_on
+  | carry_on_or_act_out(step: Int)
+  | carry_on_or_wait_at(step: Int)
+
+pub fn follow_change(before: Version, sequel: Sequel) {
+  match sequel {
+    :start_again => go_to(0)
+    _ if @is_looping => carry_on(before)
+    :carry_on => go_to(0)
+    :carry_on_or_act_out(step) => act_out(step)
+
+    // He's ready for another try at that point of the first lap, with the last try called off.
+    :carry_on_or_wait_at(step) => go_to(step, may_land: false)
+  }
+}
+
+// Goes on from the same moment with the bench's new setup, unless its stacks can't hold the pans.
+fn carry_on(before: Version) {
   setup = bench.current
-  if not @is_looping or setup.melody.size != @cycle.end().pan_count { return go_to(0) }
   if not is_washing(setup) {
     @cycle = @bookmark.pick_up(@cycle, @place.begun, before, bench.version) else return go_to(0)
   }
@@ -116,11 +140,9 @@ fn is_washing(setup: Setup) -> Bool {
   @cycle.routine == setup.routine and @cycle.end().layout == setup.layout
 }
 
-// Plays just this beat.
-pub fn play_beat(beat: Int) {
-  Speaker.wake()
-  go_to(beat)
-  @motion = :going_to(min(beat + 1, @beat_count))
+// Plays the step's beat of the first lap, unless the cycle is over before it.
+fn act_out(step: Int) {
+  if bench.washed.beats.get(step)?.cue == some(:step(step)) { play_beat(step) } else { go_to(step) }
 }
 
 task keep_time {

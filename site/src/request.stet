@@ -83,7 +83,7 @@ pub fn play(offer: Offer) {
     player.set_tempo(min(counts_a_minute * rhythm.pace, fastest))
   }
 
-  bench.perform(offer.setup)
+  bench.start_again_and_play(offer.setup)
 }
 
 pub table Order | label: Str {

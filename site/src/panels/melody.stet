@@ -13,17 +13,19 @@ live layout = bench.current.layout
 live song_title = songs.first_where(song => song.melody == @melody)?.title else ""
 
 fn choose_song(title: Str) {
-  if songs.first_where(song => song.title == title) is some(song) { bench.set_melody(song.melody) }
+  if songs.first_where(song => song.title == title) is some(song) {
+    bench.start_again_with_melody(song.melody)
+  }
 }
 
 fn tune_pan(pan: Int, note: Note) {
-  bench.tune_pan(pan, note)
+  bench.carry_on_with_note(pan, note)
   player.ring(note)
 }
 
 // A new pan starts with the same note as the last.
 fn set_pan_count(count: Int) {
-  bench.set_melody(List.filled_by(count, i => @melody[min(i, @melody.size - 1)]))
+  bench.start_again_with_melody(List.filled_by(count, i => @melody[min(i, @melody.size - 1)]))
 }
 
 pub view MelodyPanel() {
@@ -58,7 +60,7 @@ pub view MelodyPanel() {
         more="Add a stack"
         count={@layout.stack_count}
         most={max_stacks}
-        on.set={bench.set_layout(Layout { ..@layout, stack_count: value })}
+        on.set={bench.carry_on_with_layout(Layout { ..@layout, stack_count: value })}
       />
       <Counter
         title="Height"
@@ -66,7 +68,7 @@ pub view MelodyPanel() {
         more="Raise the stacks"
         count={@layout.height}
         most={max_height}
-        on.set={bench.set_layout(Layout { ..@layout, height: value })}
+        on.set={bench.carry_on_with_layout(Layout { ..@layout, height: value })}
       />
     </div>
   </section>

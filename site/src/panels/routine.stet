@@ -23,7 +23,7 @@ fn reorder(change: sortable.Move<Int>) {
   var reordered = copy @steps
   change.apply(edit reordered, step => step.id)
   for index, step in reordered { @row_ids[index] = step.id }
-  bench.reorder_steps(reordered.map(step => step.move))
+  bench.carry_on_with_order(reordered.map(step => step.move))
 }
 
 // extra/sortable has no way to put a row down from outside, so this counts up to start it afresh.
@@ -59,7 +59,11 @@ pub view RoutinePanel() {
         disabled={not bench.can_redo}
         on.click={bench.redo()}
       />
-      <button class="ghost small" disabled={@steps.is_empty()} on.click={bench.clear_routine()}>
+      <button
+        class="ghost small"
+        disabled={@steps.is_empty()}
+        on.click={bench.start_again_with_no_routine()}
+      >
         "Clear"
       </button>
     </header>

@@ -21,7 +21,7 @@ pub view TicketsPanel() {
 
 // Taking the ticket that's already in hand mustn't wipe the work on it.
 fn take_ticket(ticket: Ticket) {
-  if scores.ticket != ticket { bench.load(ticket.blank_setup()) }
+  if scores.ticket != ticket { bench.start_again_with(ticket.blank_setup()) }
 }
 
 fn first_unserved() -> Ticket {
@@ -72,7 +72,9 @@ view Order(ticket: Ticket) {
   </article>
   if scores.is_served {
     <div class="row">
-      <button on.click={bench.perform(bench.current)}><Icon name={icons.play}/>"Hear it"</button>
+      <button on.click={bench.start_again_and_play(bench.current)}>
+        <Icon name={icons.play}/>"Hear it"
+      </button>
       if @next is some(next) {
         <button class="primary" on.click={take_ticket(next)}>"Next ticket"</button>
       }

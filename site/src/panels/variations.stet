@@ -42,7 +42,7 @@ view Card(offer: Offer) {
     class="plain variation"
     aria-label="Play {spell(offer.tune)}"
     aria-pressed={offer.setup == bench.current}
-    on.click={bench.perform(offer.setup)}
+    on.click={bench.start_again_and_play(offer.setup)}
   >
     <Contour tune={offer.tune}/>
     <Strip routine={offer.setup.routine}/>

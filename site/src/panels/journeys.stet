@@ -3,52 +3,23 @@ import ../bench
 import ../chart { Chart }
 import ../player
 import ../rules/notes { Note }
-import ./finger { finger }
+import ./finger { Scrubber }
 import ./parts { kind_of }
 
 live plan = Chart { layout: bench.current.layout, beat_count: bench.washed.beats.size }
 live threads = @plan.threads(bench.washed)
 
+fn beat_under(event: PointerEvent) -> Int { @plan.beat_near(event.x * chart.width / event.width) }
+
 pub view JourneysPanel() {
-  // The beat that the pointer is held on, while it's down.
-  var held: Int? = none
-  live pointer = finger()
-
-  fn beat_under(event: PointerEvent) -> Int { @plan.beat_near(event.x * chart.width / event.width) }
-
-  // Going to the same beat at every twitch of the pointer would sound it over and over.
-  fn scrub(event: PointerEvent) {
-    beat = beat_under(event)
-    if @held != beat { player.go_to(beat) }
-    @held = beat
-  }
-
   <section class="panel" aria-label="Journeys">
     <header>
       <h2>"Journeys"</h2>
       <p>"Each thread is a pan. Drag across to wind through the cycle."</p>
     </header>
-    <div
-      class="winder"
-      role="presentation"
-      on.pointerdown={
-        @pointer.down(event)
-        if event.button == 0 and not @pointer.may_scroll { scrub(event) }
-      }
-      on.pointermove={if @pointer.move(event) or @held is not none { scrub(event) }}
-      on.pointerup={
-        @pointer.up()
-        @held = none
-      }
-      on.pointercancel={
-        @pointer.cancel()
-        @held = none
-      }
-      // A finger that only stops the page from coasting is lifted too, but makes no click.
-      on.click={if @pointer.has_tapped { player.go_to(beat_under(event)) }}
-    >
+    <Scrubber class="winder" number_under={beat_under} on.choose={player.go_to(value)}>
       <Drawing/>
-    </div>
+    </Scrubber>
   </section>
 }
 

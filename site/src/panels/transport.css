@@ -9,7 +9,7 @@
 .play { min-width: 6rem; }
 .steppers { display: flex; }
 .tempo { display: flex; gap: 0.5rem; align-items: center; margin-inline-start: auto; }
-.tempo input { width: 6.5rem; }
+.tempo :global(input) { width: 6.5rem; }
 .tempo b { flex: none; width: 3ch; font-weight: 500; }
 
 /* Two lines have to fit in a button's height, or the page would jump as the words change. */
@@ -20,7 +20,7 @@
   .play { min-width: 5.25rem; padding-inline: 0.5rem; }
   .steppers > :global(:first-child), .tempo span { display: none; }
   .tempo { flex: 1 1 0; }
-  .tempo input { width: 100%; min-width: 0; }
+  .tempo :global(input) { width: 100%; min-width: 0; }
 
   .narration {
     order: 1;

@@ -4,7 +4,7 @@ import ../bench
 import ../player
 import ../playhead { fastest, slowest }
 import ../words { narrate }
-import ./finger { finger }
+import ./finger { Slider }
 import ./parts { IconButton }
 
 pub view Transport() {
@@ -39,40 +39,18 @@ pub view Transport() {
   </div>
 }
 
-// The browser moves a slider as soon as a finger is on it, even one that goes on to scroll.
 view TempoSlider() {
-  var waiting: Int? = none
-  live shown: Int = @waiting else player.tempo
-  live pointer = finger()
-
-  fn settle() {
-    if not @pointer.may_scroll and @waiting.take() is some(tempo) { player.set_tempo(tempo) }
-  }
-
   <label class="tempo">
     <span>"Tempo"</span>
-    <input
-      type="range"
+    <Slider
       aria-label="Tempo"
       min={slowest}
       max={fastest}
       step="10"
-      value={@shown}
-      on.input={
-        @waiting = value
-        settle()
-      }
-      on.pointerdown={@pointer.down(event)}
-      on.pointermove={if @pointer.move(event) { settle() }}
-      on.pointerup={
-        @pointer.up()
-        settle()
-      }
-      on.pointercancel={
-        @pointer.cancel()
-        @waiting = none
-      }
-    />
-    <b class="number" aria-hidden="true">{@shown}</b>
+      number={player.tempo}
+      on.choose={player.set_tempo(value)}
+    >
+      view readout(tempo) { <b class="number" aria-hidden="true">{tempo}</b> }
+    </Slider>
   </label>
 }

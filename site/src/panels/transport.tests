@@ -27,6 +27,7 @@ test "a mouse sets the tempo as it drags, even once it has left the slider" {
   set_time_limit(120s)
   tab = open_tab("/?wash=cde-1x2-r")
   slider = tab.bounding_box("Tempo")
+  expect tab.value("Tempo") == "200"
   tab.point_at("Tempo", slider.width - 2.0, slider.height / 2.0)
   tab.pointer_down()
   expect tab.address().contains("-480-")

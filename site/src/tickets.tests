@@ -1,4 +1,4 @@
-import ./rules/plain { every_move, fewest_steps }
+import ./rules/beat_model { every_move, fewest_steps }
 import ./search/goal { Goal }
 import ./search/loops { find_loop }
 

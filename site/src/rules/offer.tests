@@ -1,5 +1,5 @@
+import ./beat_model { are_in_time, plain_gaps, plain_tune }
 import ./kitchen { Layout, Move }
-import ./plain { are_in_time, plain_gaps, plain_tune }
 import ./rhythm { Length }
 
 fn with_routine(routine: List<Move>) -> Setup {

@@ -1,7 +1,7 @@
-import random
+import ../rules/beat_model { are_in_time, fewest_steps, plain_gaps, plain_pace, working_moves }
 import ../rules/notes { Note }
-import ../rules/plain { are_in_time, fewest_steps, plain_gaps, plain_pace, working_moves }
 import ../rules/rhythm { Length }
+import ./samples { every_layout, shuffled }
 
 const one_stack = Layout { stack_count: 1, height: 5 }
 
@@ -51,8 +51,7 @@ test "no stacks can make a note that isn't in the melody" {
 test "any order of ten pans gets a routine, on these stacks or on larger ones" {
   set_time_limit(120s)
   layout = Layout { stack_count: each(1, 2, 3), height: each(2, 5) }
-  var tune = copy Note.all, rng = random.new(each(1, 2, 3))
-  rng.shuffle(edit tune)
+  tune = shuffled(Note.all, each(1, 2, 3))
   offer = match answer(Goal { melody: Note.all, layout, tune }) {
     :offered(offer) => offer
     :impossible(_, roomier) => roomier else panic("three stacks of five can make any order")
@@ -65,9 +64,7 @@ test "any order of ten pans gets a routine, on these stacks or on larger ones" {
 test "an impossible tune says where it sticks, and is offered no more room than it needs" {
   set_time_limit(120s)
   layout = Layout { stack_count: each(1, 2), height: each(1, 2, 3) }
-  var tune = copy Note.all, rng = random.new(each(0..4))
-  rng.shuffle(edit tune)
-  goal = Goal { melody: Note.all, layout, tune }
+  goal = Goal { melody: Note.all, layout, tune: shuffled(Note.all, each(0..4)) }
   :dead_end(stuck) = find_route(goal) else return
   :impossible(notes_rung, some(offer)) = answer(goal) else panic("no larger stacks were offered")
   expect notes_rung == stuck
@@ -95,8 +92,8 @@ test "the offer is never longer than a short loop that's known to work" (
 // These lengths are README.md's promise, so they're written out, and not taken from the search.
 test "the offer is the shortest loop, if there's one of up to 11, 8 or 7 steps" {
   set_time_limit(120s)
-  (stack_count, promised) = each((1, 11), (2, 8), (3, 7))
-  layout = Layout { stack_count, height: each(1, 2, 3, 4, 5) }
+  layout = every_layout()
+  promised = [11, 8, 7][layout.stack_count - 1]
   melody: List<Note> = each(Note.all, [:e, :e, :f, :g, :g, :f, :e, :d, :c])
   fewest = fewest_steps(melody, layout, working_moves(layout), promised)
   expect fewest.any((_, steps) => steps == promised)

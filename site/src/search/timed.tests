@@ -1,7 +1,8 @@
 import random
+import ../rules/beat_model { are_in_time, plain_gaps, plain_pace, plain_tune, working_moves }
 import ../rules/kitchen { Layout }
 import ../rules/notes { Note }
-import ../rules/plain { are_in_time, plain_gaps, plain_pace, plain_tune, working_moves }
+import ./samples { every_layout, shuffled }
 
 // Plays the route in the slow model, and returns its pace and its lead-in.
 fn checked_route(goal: Goal, lengths: [Length]) -> (Int, Int)? {
@@ -24,12 +25,6 @@ fn compare_with_model(goal: Goal, lengths: [Length]) {
   }
 }
 
-fn shuffled(melody: [Note], layout: Layout, seed: Int) -> Goal {
-  var tune: List<Note> = copy melody, rng = random.new(seed)
-  rng.shuffle(edit tune)
-  Goal { melody, layout, tune }
-}
-
 // Short notes call for a large pace, and long ones leave no room for it, so these mix them.
 fn some_lengths(count: Int, seed: Int) -> List<Length> {
   mixes: List<List<Length>> = [[1], [1, 1, 2], [1, 2, 3, 4], [1, 4, 4, 4]]
@@ -47,15 +42,18 @@ test "any short request has the slow model's pace, and a short lead-in" (
   seed: u16,
 ) {
   set_time_limit(120s)
-  compare_with_model(shuffled(melody, layout, seed), some_lengths(melody.size, seed))
+  compare_with_model(
+    Goal { melody, layout, tune: shuffled(melody, seed) },
+    some_lengths(melody.size, seed),
+  )
 }
 
 test "shuffles of six pans have the slow model's pace on every size of stacks" {
   set_time_limit(120s)
   melody: List<Note> = each([:c, :d, :e, :f, :g, :a], [:c, :e, :c, :g, :e, :high_e])
-  layout = Layout { stack_count: each(1, 2, 3), height: each(1, 2, 3, 4, 5) }
+  layout = every_layout()
   for seed in 0..12 {
-    compare_with_model(shuffled(melody, layout, seed), some_lengths(6, seed))
+    compare_with_model(Goal { melody, layout, tune: shuffled(melody, seed) }, some_lengths(6, seed))
   }
 }
 
@@ -81,11 +79,8 @@ test "tunes of ten pans on small stacks keep time just when they do in the slow 
 test "crowded stacks have the slow model's pace, though pans have to go from stack to stack" {
   set_time_limit(120s)
   (stack_count, height) = each((2, 3), (3, 2))
-  seed = each(0..8)
-  compare_with_model(
-    shuffled(Note.all[..7], Layout { stack_count, height }, seed),
-    some_lengths(7, seed),
-  )
+  (melody, layout, seed) = (Note.all[..7], Layout { stack_count, height }, each(0..8))
+  compare_with_model(Goal { melody, layout, tune: shuffled(melody, seed) }, some_lengths(7, seed))
 }
 
 test "a rhythm is found up to the last beat that a cycle has room for" {
@@ -102,7 +97,7 @@ test "three stacks of four or five keep any time at the least pace, with a short
   layout = Layout { stack_count: 3, height: each(4, 5) }
   for seed in 0..200 {
     // Nine pans have to be stacked first.
-    tune = [melody[9]] + shuffled(melody[..9], layout, seed).tune
+    tune = [melody[9]] + shuffled(melody[..9], seed)
     expect checked_route(Goal { melody, layout, tune }, some_lengths(10, seed)) is some((2, 9..=23))
   }
 }

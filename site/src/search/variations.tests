@@ -1,5 +1,5 @@
+import ../rules/beat_model { fewest_steps, working_moves }
 import ../rules/notes { spell }
-import ../rules/plain { fewest_steps, working_moves }
 
 fn tunes(melody: Melody, layout: Layout) -> List<Text> {
   variations_of(melody, layout).map(offer => spell(offer.tune))

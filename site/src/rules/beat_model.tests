@@ -1,5 +1,8 @@
-// A slow model of the kitchen, written from README.md. It shares no code with the rules or the
-// searches, so that a slip in them can't be in it too.
+// A slow model of what a routine does on each beat, written from README.md. It checks tunes,
+// rhythms, paces and the shortest routines. It shares no code with the rules or the searches, so
+// that a slip in them can't be in it too.
+//
+// search/order_model.tests is the other slow model, for which orders can be made at all.
 import ./kitchen { Layout, Move }
 import ./notes { Note }
 import ./rhythm { Length }

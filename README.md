@@ -1,11 +1,11 @@
 # The Dishwasher's Pan Stacks
 
-A musical toy in a web page. Up to ten tuned pans come through a hatch as a melody, and an octopus
-washes them up by a routine that you write. Each pan rings as it reaches the rack, and the clatter
-is the percussion. Only the top of a stack can be reached, so the melody comes out nested and partly
-reversed. The page makes every sound itself.
+This is a musical toy in a web page. Up to ten tuned pans come through a hatch as a melody, and the
+dishwasher, an octopus, washes them up by a routine that you write. Each pan rings as it reaches the
+rack, and the clatter is the percussion. Only the top of a stack can be reached, so the melody comes
+out nested and partly reversed. The page makes every sound itself.
 
-It's written in Stet, whose pages are experimental. It has only been tried in Chromium.
+It's written in Stet, whose pages are experimental, and has only been tried in Chromium.
 
     stet run --watch      # serves it at http://127.0.0.1:8080 (needs Node 22.15 or later)
     stet test             # runs the tests, some of them in Chromium
@@ -13,208 +13,229 @@ It's written in Stet, whose pages are experimental. It has only been tried in Ch
     stet prove            # proves the claims
     stet release          # writes the site to site/dist
 
-## Using it
+## A first routine
 
-Press **Play**. Then change the melody, the stacks (up to three, and five high) or the routine, which
-has up to 120 steps and repeats until every pan is racked.
+1. Serve the page, and open <http://127.0.0.1:8080/?wash=cdef-1x2->. The hatch holds C D E F.
+2. Add the steps **Stack 1**, **Rinse**, **Unstack 1** and **Rinse**. He acts out each one. The C
+   goes on the stack, the D rings, the C drops into the sink, and the C rings.
+3. Press **Back to the start**, and then **Play**. The routine goes round twice, and rings
+   **D C F E** on beats 2, 4, 6 and 8. The line marked Rings shows that tune too.
+
+## How a routine is washed
+
+There are up to three stacks, of up to five pans each. A routine has up to 120 steps, and each takes
+a beat.
 
 | Step | What it does | Sound |
 |-|-|-|
 | Stack | Stacks the pan that's in the sink, or else the next from the hatch | a clank |
 | Unstack | Drops a stack's top pan into the sink, which holds one | a plop |
 | Rinse | Racks the pan that's in the sink, or else the next from the hatch | the pan's note |
-| Rest | Waits for a beat | |
+| Rest | Waits | |
 
-- **A step is moved** by dragging it, by Space and the arrows on its handle, or by tapping two
-  handles. The steps stand in even columns, and a dragged one takes the place that its middle is
-  over. **If the routine changes while a step is lifted, that step is put down unmoved,** and the
-  focus goes to it, or to the nearest step like it.
-- **Request a tune** takes the pans in any order, and looks for a routine. If the stacks can't make
-  that tune, it says which note they stick at, and offers larger stacks that can.
-- **Keep time** lets a request have a rhythm too. Each place gets a length of 1 to 4 counts.
-- **Variations** shows what the shortest routines make of your melody.
-- **Chef's tickets** are eight puzzles. Your best scores stay in the browser.
-- **Journeys** charts each pan's way through the stacks. Click it to jump, or drag across it to wind
-  the cycle.
-- **A swipe that scrolls** changes nothing. So on Journeys and on Tempo, a finger or a pen only acts
-  once it lifts, or has gone 16 px across. A finger that lands on Tempo to stop the page coasting
+So a pan can go from one stack to another by way of the sink. A step that can't be done is a *miss*,
+which moves nothing and sounds as a knock.
+
+A *lap* is once through the routine. Laps repeat until the beat that racks the last pan, and that's
+a *cycle*. After a short *breath*, the next cycle begins.
+
+A routine may never finish by itself. So if a whole lap gets no pan out of the hatch or onto the
+rack, or there's no routine, it's *closing time*. He then clears the sink, the stacks from left to
+right, and the hatch. A lap that only moves pans between stacks brings it on too, which very rarely
+cuts a routine short, as in `?wash=cd-3x1-r2ac3b1c`.
+
+## Playing
+
+- **Journeys** charts each pan's way. Click it to jump, or drag across it to wind the cycle.
+- **A swipe that scrolls** changes nothing. So on Journeys and Tempo, a finger or a pen only acts
+  once it taps, or has gone 16 px across. A finger that lands on Tempo to stop the page coasting
   counts as a tap, and sets the tempo. On Journeys it does nothing.
-- **Copy link** shares the melody, stacks, routine, tempo and request, and **Save sound** downloads
-  two cycles as a WAV file, of up to five minutes.
-- **How it works** lists the keys. While the list of songs or a length has the focus, it takes them
-  for itself. A length is set by the arrows, or by typing 1 to 4.
+- **Step forward** plays quick presses in turn, as far as the end of the cycle.
+- **A beat's sounds are timed as it begins,** so a new tempo, or unmuting, starts with the next.
+  Muting, starting again or a jump silences the pan that's in the air, and one that has rung dies
+  away. But after a jump to the end of its own beat, in the same cycle, that pan rings when it's due.
+- **Playing is held** while the tab is hidden, and slows down below ten frames a second. If the sound
+  device stalls, the picture goes on, and only the latest beat is heard when it's back. So a device
+  that's slow to wake can miss the first notes.
+- **Save sound** downloads two cycles as a WAV file, of up to five minutes.
+- **How it works** lists the keys. The list of songs, or a note's length, takes them for itself while
+  it has the focus.
 
-## Keeping time
+## Making changes
 
-The *pace* is how many beats make a count, and is 2 or more. A routine keeps time at a pace when:
+Move a step by dragging it, by Space and the arrows on its handle, or by tapping two handles. The
+steps stand in even columns, and a dragged one takes the place that its middle is over. If the
+routine changes while a step is lifted, that step is put down unmoved. The focus goes to it, or to
+the nearest step like it.
 
-- It rings the requested notes in order, without closing time, in a cycle of at most 120 beats.
+Taking an offer, a variation or a ticket replaces your work, and only Undo brings it back, until a
+reload. Undo and Redo don't restore a request or a tempo.
+
+| Change | While it plays | While it's paused |
+|-|-|-|
+| Adding a step | It carries on | He acts it out, unless the cycle is over before it |
+| Removing a step | It carries on | It goes to that step's place in the first lap, in silence |
+| Moving a step, retuning, Stacks, Height, Undo or Redo | It carries on | It goes to the start |
+| Any change in the number of pans, by Undo or Redo too | It starts again | It goes to the start |
+| A song, Clear or a ticket | It starts again | It goes to the start |
+| An offer or a variation | It starts again | It plays from the start |
+
+### Carrying on
+
+A change never moves a pan, and every beat falls just when it would have. A pan in the air lands on
+time, and rings its own note, which is the new one if it was retuned. The first of these that
+applies says what he does next:
+
+1. **He starts again** if the stacks are lowered below the pans on one, or a stack is removed with
+   pans on it. A pan in the air counts as being where it will land.
+2. **He joins the new setup's own cycle** if that has every pan where it is, and carries the same one
+   on this beat. Joining comes before keeping his place, for Undo too, so he may skip or repeat a step.
+3. **He finishes this cycle from where the pans are.** He completes his own step, even if it's
+   removed, and goes on with the next that's left, even among steps that are alike.
+   - If a step is moved, he keeps his step's number.
+   - A step that Undo or Redo brings back waits for the next lap if it's his own or is behind him. So
+     a removal that's undone within the beat leaves him with the step that he had next.
+   - If Undo or Redo replaces the whole routine, and it only differs behind him, he goes on with the
+     same moves. Otherwise he keeps his step's number.
+   - If it was closing time, he goes back to step 1. Only a whole lap of the new routine can bring
+     closing time on.
+
+Rings and Journeys always show the new cycle from its start. So under the third rule they can differ
+from what's heard, and the line on Journeys is dashed until this cycle is over. Clicking or dragging
+there, or stepping back past the change, jumps into the cycle that they show.
+
+## Finding a routine
+
+**Variations** shows what the shortest routines make of your melody.
+
+**Chef's tickets** are eight puzzles, to be served without closing time. The shortest routine earns
+a star, even if it came from an offer or a friend's link. The browser keeps your best scores, but
+not their routines.
+
+**Request a tune** takes the melody's pans in any order, and offers a routine that rings them so,
+without closing time. The offer is the shortest loop if there's one of up to 11, 8 or 7 steps, for
+one, two or three stacks. A longer one may not be the shortest. If the stacks can't make the tune,
+the page says which note they stick at, and offers the smallest larger stacks that will do.
+
+The eraser empties the request, and so does any change in the number of pans. Other changes of
+melody keep it, each pan with its new note.
+
+### Keeping time
+
+The switch **Keep time** gives a request a rhythm too. Each place has a length of 1 to 4 counts,
+which is set by the arrows or by typing it. Lengths belong to the places, so another order leaves
+them alone. Turning the switch off only hides them. They go back to 1 whenever the request is
+emptied as above, even while they're hidden.
+
+The *pace* is how many beats make a count, and is 2 or more. The *lead-in* is the beats before the
+first note. A routine that rings the request keeps time at a pace when:
+
+- Its cycle has at most 120 beats, with the lead-in and without the breath.
 - From each note to the next is exactly that note's length times the pace, in beats.
 - From the last note to the next cycle's first is a whole number of counts, and at least the last
-  note's length. That takes in the breath between cycles, and the *lead-in* before the first note.
+  note's length. That takes in the breath and the lead-in.
 
 The offer keeps time at the smallest pace that any routine on these stacks can. It's the routine
 that's offered with the switch off, if that keeps time at that pace. Otherwise its lead-in is short,
 but neither that nor the routine need be the shortest. Playing it sets the tempo to 100 times the
-pace, or to 480 if that's less. If the order can be made but no routine keeps time, the page says
-that the rhythm is the trouble. Whichever is the trouble, it offers the smallest larger stacks on
-which a routine keeps time.
+pace, or to 480 if that's less.
 
-Lengths belong to the places, and not to the pans, so choosing another order leaves them alone, and
-so does the switch. The eraser empties the request and sets them back to 1. Any change in the number
-of pans does the same. Other changes of melody keep the request, each pan with its new note. Undo
-and Redo don't restore a request or a tempo.
+If the order can be made but no routine keeps time, the page says that the rhythm is the trouble.
+Whichever is the trouble, the larger stacks on offer are the smallest on which a routine keeps time.
 
-## Changing it while it plays
+## Links
 
-The cycle carries on through retuning a pan, changing Stacks or Height, adding, removing or moving
-a step, and Undo and Redo. Every beat falls just when it would have. A pan that's in the air lands
-on time, and rings its own note, which is the new one if it was retuned. The cycle starts again if
-you change the number of pans, by Undo and Redo too, choose a song, press Clear, or take an offer, a
-variation or a ticket.
+Your work is kept in the page's address and nowhere else, so a reload keeps it, and **Copy link**
+shares it. After over 20 changes in quick succession, the address can be up to 0.4 s behind. These
+are the parts of `?wash=cdef-1x2-1rar-260-1032-2111-on`:
 
-**A change never moves a pan,** since that could rack one twice in a cycle, or not at all.
+| Part | What it is | How it's written |
+|-|-|-|
+| `cdef` | The melody | `cdefgab` go up from middle C, and `CDE` are C′, D′ and E′ |
+| `1x2` | The stacks | Their number comes first, and then their height |
+| `1rar` | The routine | `123` stack, `abc` unstack those stacks, `r` rinses and `z` rests |
+| `260` | The tempo | It's in beats a minute, from 60 to 480 |
+| `1032` | The request | Pans count from 0, and none may come twice, so this is D C F E |
+| `2111` | The lengths | There's one for each pan of the melody |
+| `on` | Keep time | It's `on` or `off` |
 
-- If the new stacks and routine would have every pan where it is, and would carry the same one on
-  this beat, the dishwasher simply goes on in their cycle. This comes first, for Undo too.
-- Otherwise what's done stays done, and he finishes this cycle from where the pans are. He goes on
-  with the step that was coming next, or with that step's number if the routine changed on both
-  sides of him. If it was closing time, he goes back to step 1. Closing time then takes a whole lap
-  of the new routine that gets nowhere. If his own step is removed, he still finishes it.
-- That holds for a removal among steps that are alike, too. If the step that was coming next is the
-  one that's removed, he goes on with the one after it. A step that Undo or Redo brings back waits
-  for the next lap if it's his own or is behind him. So a removal that's undone within the beat
-  leaves him with the step that he had next, unless the first rule takes him into the routine's
-  own cycle.
-- Rings and Journeys always show the new cycle from its start, so until this one is over they can
-  differ from what's heard. The line on Journeys is dashed meanwhile. Dragging on it, or stepping
-  back past the change, jumps into the cycle that it shows.
-- **One change can't be carried through.** If the stacks are lowered below the pans that are on one,
-  or a stack is removed with pans on it, the cycle starts again, since stacks never exceed their
-  height and only a top pan can move. A pan in the air counts as being where it will land.
+The routine may be empty, and the request may be empty or unfinished. A link without the last four
+parts opens at tempo 200, with no request. One with a ticket's melody and stacks opens at Chef's
+tickets, even if it has a request. If any part can't be read, the link is damaged, and none of it is
+used.
 
-## Choices that the brief left open
+## What's proved, and what's only tested
 
-- A step that can't be done is a *miss*. It moves nothing, takes its beat, and sounds as a knock.
-- A routine may never finish by itself. So if a whole lap gets no pan out of the hatch or onto the
-  rack, it's *closing time*, and the dishwasher clears the sink, the stacks and then the hatch. No
-  offered routine relies on that, and it doesn't serve a ticket. A lap that only moves pans between
-  stacks brings it on too, which very rarely cuts a routine short, as in `?wash=cd-3x1-r2ac3b1c`.
-- A pan can move from one stack to another, by way of the sink.
-- A requested tune has the melody's own notes. With Keep time off, it fixes only their order, and the
-  offer is the shortest loop if there's one of up to 11, 8 or 7 steps, for one, two or three stacks.
-  A longer offer may not be the shortest.
-- The 120 beats of a cycle that keeps time include its lead-in, but not the breath after it.
-- The lengths are hidden while Keep time is off. The eraser still sets them back.
-- A link with a ticket's melody and stacks opens at Chef's tickets, even if it has a request.
-- Most changes let a cycle that's playing carry on, as above. While it's paused, a new step is acted
-  out, removing a step goes to its place in the first lap, and other changes go back to the start.
-- The melody, stacks, routine, tempo and request are kept in the page's address, and nowhere else, so
-  a reload keeps them. After over 20 changes in quick succession, the address can be up to 0.4 s
-  behind. An old link opens at tempo 200, with no request. If any part of a link can't be read, it's
-  damaged, and none of it is used.
-- Taking a ticket, an offer or a variation replaces the work, and only Undo brings it back, until a
-  reload. A solved ticket keeps its score but not its routine.
-- A star needn't be the player's own work. Playing an offer earns one, and so does a friend's link.
-- Quick presses of Step forward are played in turn, as far as the end of the cycle.
-- Playing is held while the tab is hidden. Below ten frames a second, the music slows down.
-- If the sound device stalls, the picture goes on, and only the latest beat is heard when it's back.
-  So a device that's slow to wake can miss the first notes.
-- A beat's sounds are timed as it begins. So a new tempo, or unmuting, starts with the next beat.
-  Muting, starting again or a jump silences the pan that's in the air, and one that has rung dies
-  away. After a jump to the end of its own beat, that pan still rings when it was due to.
+The proofs are about the cycle that the page works out, and its place in that cycle. That the
+controls, the picture and the speaker follow those is only tested.
 
-## The rules, and how they're kept
+**These are proved** for every melody, size of stacks and routine:
 
-The proofs are about the cycle that the page works out, and about its place in that cycle. That the
-controls, the picture and the speaker follow those is only tested. REVIEWS.md has what reviewers found.
-
-**Proved,** for every melody, size of stacks and routine:
-
-- **Every pan is racked exactly once per cycle.** Every cycle ends, and each pan rings in it once, in
-  the order that it hangs in. At each beat, a pan that has come in is in exactly one place.
-- **Only a stack's top pan can move.** On a beat at most one pan moves, from the front of the hatch,
-  the sink or the top of a stack. A move that has a pan to take and room to put it is never refused.
-- **Stacks never exceed their height.**
-- **A cycle follows its routine.** The steps come in turn, round and round, and it ends with the beat
-  that racks the last pan. Each step does what the table above says, or else misses for a reason
-  that's true.
-- **Closing time** comes just when a whole lap has got no pan out of the hatch or onto the rack, or
-  at once if there's no routine. It clears the sink, the stacks from left to right, and the hatch.
-- **Changing the stacks or the routine in mid-cycle moves no pan.** The one in the air goes on to the
-  same place, and every pan still rings once in that cycle. The cycle can carry on whenever the new
-  stacks hold the pans, and never otherwise. Once the last pan is on its way, no change makes the
-  cycle longer or shorter.
-- **After such a change, the rules above hold for the new stacks and routine.** If he finishes from
-  where the pans are, he picks up at the step that's chosen for him, and not at closing time, unless
-  there's no routine.
-- **After one removal in a beat, the step that's chosen is the one that was coming next,** or the one
-  after it if that was removed. Undoing it in that beat chooses the step that he had before. Longer
-  runs of changes, the choice after other changes, and that the page hands over the right step are
-  only tested.
-- **A beat is given a note just when a pan reaches the rack,** and it's that pan's note. Retuning a
-  pan in the air replaces the note afterwards. That's only tested, and so is the clatter.
-- **Playing skips no beat, repeats none and swaps none,** at any tempo or frame rate, unless you jump
-  to another place. Each sound is timed to fall within its own beat, and less than 15 ms before the
-  frame that sends it. That the music keeps up with the tempo is only tested.
+- **Every pan is racked exactly once per cycle.** Every cycle ends, and the pans ring in the order
+  that they hang in. At each beat, a pan that has come in is in exactly one place.
+- **Only a stack's top pan can move,** and **stacks never exceed their height.** At most one pan moves
+  on a beat, and a move that has a pan to take and room to put it is never refused.
+- **A cycle follows its routine.** The steps come in turn, and each does what the table says, or
+  misses for a reason that's true. Closing time comes when it should, and clears in its order.
+- **Changing the stacks or the routine in mid-cycle moves no pan,** and the rules above hold for the
+  rest of that cycle. The pan in the air goes on to the same place. The cycle can carry on just when
+  the new stacks hold the pans, and keeps its length once the last pan is on its way.
+- **If he finishes from where the pans are, he picks up at the step that's chosen for him,** unless
+  there's no routine. After one removal in a beat, that's the next step that's left. Undoing it in
+  that beat chooses the step that he had before.
+- **A beat is given a note just when a pan reaches the rack,** and it's that pan's note.
+- **Playing skips no beat, repeats none and swaps none,** at any tempo or frame rate, unless you jump.
+  Each sound is timed within its own beat, and less than 15 ms before the frame that sends it.
 - **An offer is for the melody, tune and lengths that the search was given.** It's on the same stacks,
   or on larger ones if the page says that those won't do. The rhythm is only blamed if one was asked
   for. A variation keeps the melody and stacks that it was given.
 
-**Checked on every call.** The searches aren't proved, so each routine that they find is washed
-through first. What's proved is that nothing is offered without passing these checks:
+**These are checked on every call.** What's proved is that nothing gets past without the check:
 
-- **An offered routine rings exactly the requested notes, in order,** by its own steps and without
-  closing time.
-- **With Keep time on, an offer keeps time at its stated pace,** by the three rules under "Keeping
-  time". So every note falls on a count, however many cycles go by. The length of the breath between
-  cycles is only tested.
+- **An offered routine rings exactly the requested notes, in order,** without closing time. The
+  searches aren't proved, so each routine that they find is washed through first.
+- **With Keep time on, an offer keeps time at its stated pace.** So every note falls on a count,
+  however many cycles go by.
+- **A link is refused** unless it requests only the melody's pans, none twice, and has a length for
+  each place.
 
-A link is checked as it's opened, too. It's refused unless it requests only the melody's pans, none
-twice, and has a length for each place. That a good link opens is only tested.
+**The rest is only tested:**
 
-**Only tested:**
-
-- That "can't be done" is true, and the note that it sticks at. Both are compared with a slow model
-  on all 15 sizes of stacks, for every order of two melodies of seven pans, and for thousands of
-  orders of ten. One stack is also compared with the known counts of its tunes.
-- That the pace is the smallest, and that "the rhythm is the trouble" is true. A slow model tries
-  every move on every beat. It's compared for up to six pans on all 15 sizes, for seven on crowded
-  stacks, and for hundreds of tunes of ten on small ones. There the lead-in is the shortest, or within
-  four beats of it on three stacks of four or five. The model is too slow for ten pans on large stacks.
-- That the usual offer stands if it keeps time, and that playing an offer sets the tempo.
-- That the larger stacks on offer are the smallest that will do, and that a routine that's found
-  fits in 120 steps. If one didn't, the search would panic and offer nothing.
-- That an offer is the shortest loop, up to 11, 8 or 7 steps. A second slow model tries every routine
-  of those lengths, on two melodies and all 15 sizes, and some tunes of each length are requested.
-  It also checks the variations' routines, and every routine up to each ticket's par.
-- That the page asks the search about the tune and lengths that it shows, and withdraws an offer
-  that's stale.
-- That the notes heard are the pans seen to be racked, through jumps, changes and mutes, and that
-  each rings its own note when those come in quick succession.
-- Which changes carry on and which start again, that each beat still falls when it would have, and
-  that a pan that's retuned in the air rings only its new note. In Chromium, a change to a cycle of
-  1,200 beats took up to 20 ms. One that held the page for over 100 ms would delay the music.
-- That the real speaker sounds each note, at its pitch and on its beat, with the clatter and without
-  clipping. test/listen.py renders the built page's Web Audio in Chromium, on a clock of its own,
-  which it also stops and slows. It doesn't try a sound card, and nobody has listened by ear yet.
-- That a swipe that scrolls changes nothing. The touch screen is Chromium's emulated one.
-- That only the step that's lifted is moved, and that it lands in the gap, which doesn't jump about.
-- The picture, the chart, the controls, links, scores and the WAV file.
+- **That a tune can't be made, and where it sticks,** is compared with a slow model of orders. That's
+  on all 15 sizes of stacks, for every order of two melodies of seven pans, and thousands of ten. One
+  stack is also compared with the known counts of its tunes.
+- **That the pace is the smallest, or that the rhythm is the trouble,** is compared with a slow model
+  of beats. That's for up to six pans on all 15 sizes, seven on crowded stacks, and hundreds of tunes
+  of ten on small ones. In those the lead-in is the shortest, or within four beats of it on three
+  stacks of four or five. The model is too slow for ten pans on large stacks.
+- **That a short offer is the shortest** is sampled at each length, on two melodies and all 15 sizes,
+  against every routine in the model of beats. That also checks the variations and each ticket's par.
+- **The other rules of an offer** are tested, and so is withdrawing one that's stale. If a routine
+  didn't fit in 120 steps, the search would panic and offer nothing.
+- **The other rules of a change** are tested, including which step is chosen after several, and that
+  the page hands over the right one. In Chromium, a change to a cycle of 1,200 beats took up to
+  20 ms. One that took over 100 ms would delay the music.
+- **The notes that are heard** are compared with the pans that are seen to be racked, through jumps,
+  retunings, changes and mutes. The clatter, the breath and keeping up with the tempo are tested too.
+- **The real speaker** is checked for pitch, timing, clatter and clipping by test/listen.py, which
+  renders the built page's Web Audio in Chromium, on a clock that it also stops and slows. It doesn't
+  try a sound card, and nobody has listened by ear yet.
+- **The gestures** are tested on Chromium's emulated touch screen. The picture, the chart, links,
+  scores and the WAV file have tests too.
 
 ## The code
 
-It's all in site/src, apart from the script in test/ that listens to the built page.
+It's all in site/src, apart from the script in test/. Start with `wash`, in rules/cycle.stet.
 
-| | |
+| Where | What's there |
 |-|-|
-| rules/ | The kitchen, a cycle, his place in a changing routine, a rhythm and an offer, with their claims |
+| rules/ | The kitchen, a cycle, carrying on, where he picks up, a rhythm and an offer, with their claims |
 | search/ | The searches for routines and variations, which run in a worker |
 | audio/ | The synthesizer, the speaker and the WAV file |
 | playhead | The place in the cycle, and how a frame moves it on, with its claims |
 | draft, link, address | A request, the code that a link holds, and what the page starts with |
 | bench, player, request, scores, sharing | The page's state |
-| scene/, panels/, app | The picture and the controls |
+| scene/, panels/, app | The picture and the controls, with the gestures in finger and step_list |
 
 The page uses Stet's look, icons, extra/sortable, extra/undo, tabs, dialog, toasts, tooltips and
 shortcuts. It leaves two parts that might have fitted. A request is tapped in, and not ordered with

@@ -140,6 +140,13 @@ test "each change to a request outlasts a reload, finished or not" {
   expect tab.address() == "/?wash=gdeff-1x2-r"
 }
 
+test "README.md's link means what it says there" {
+  tab = open_tab("/?wash=cdef-1x2-1rar-260-1032-2111-on")
+  expect pans_in(tab, ".hatch") == "C D E F" and steps(tab) == "Stack 1, Rinse, Unstack 1, Rinse"
+  expect tab.texts(css(".counter output")) == ["4", "1", "2"]
+  expect request_in(tab) == ("260", "D C F E", "2 1 1 1", true)
+}
+
 test "an old link opens at tempo 200, with no request" {
   tab = open_tab("/?wash=cdeg-1x1-1rar")
   expect request_in(tab) == ("200", "", "", false) and promised_tune(tab) == "D C G E"

@@ -1,6 +1,6 @@
 import test_tabs { css, open_tab, role, wait }
 import ../audio/speaker { Speaker }
-import ../helpers { Silent, open_phone, pans_in, promised_tune, steps, write_routine }
+import ../helpers { Silent, notes_heard, open_phone, pans_in, promised_tune, steps, write_routine }
 
 with test_tabs, Speaker = Silent {}
 
@@ -14,6 +14,31 @@ test "the routine that the empty editor suggests swaps each pair, as it says" {
   write_routine(tab, "Stack 1, Rinse, Unstack 1, Rinse")
   expect promised_tune(tab) == "D C G E G A C′ A E′ D′"
   expect tab.is_visible("Done in 5 laps, with no misses.") and tab.is_visible("4 steps, on a loop")
+}
+
+test "README.md's first routine runs as shown" {
+  tab = open_tab("/?wash=cdef-1x2-")
+  expect pans_in(tab, ".hatch") == "C D E F"
+  for (step, words) in [
+    ("Stack 1", "Step 1: C goes on stack 1."),
+    ("Rinse", "Step 2: D is rinsed, and rings."),
+    ("Unstack 1", "Step 3: C drops into the sink."),
+    ("Rinse", "Step 4: C is rinsed, and rings."),
+  ] {
+    tab.click("Add {step}")
+    wait(1s)
+    expect tab.is_visible(words)
+  }
+
+  tab.click("Back to the start")
+  tab.click("Play")
+  for rack in ["", "D", "D", "D C", "D C", "D C F", "D C F", "D C F E"] {
+    wait(300ms)
+    expect pans_in(tab, ".rack") == rack
+  }
+
+  expect notes_heard() == "D C D C F E" and promised_tune(tab) == "D C F E"
+  expect tab.is_visible("Done in 2 laps, with no misses.")
 }
 
 test "a new step is acted out, marked and narrated" {
